@@ -1,0 +1,17 @@
+# Notes
+
+## Open questions about the spec
+- **What is a whole unit of light?** A picture's numbers have no fixed scale, so no one unit suits
+  them all. A color's total is the sum of each pixel's value times its solid angle in steradians.
+  The unit is the power of ten that gives the largest total nine digits, and each total is rounded
+  to it once. The preset records the unit.
+- **Which pictures?** Latitude-longitude panoramas, as Radiance (.hdr) or PFM files.
+- **How small is the budget?** The user chooses, and the default is 256 bytes for the whole file.
+
+## Rules that must always hold
+1. The red, green and blue that I get back from a preset add up to the picture's totals, to the unit.
+2. No direction ever gets negative light.
+3. A lamp that lies across the picture's seam is one lamp.
+4. A preset is never larger than my budget.
+5. A damaged picture or preset is refused with a reason, and never crashes the command.
+6. My picture is never overwritten.
