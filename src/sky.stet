@@ -1,0 +1,113 @@
+// The light that arrives from all around, on a latitude-longitude grid.
+import math { pi, tau }
+import vectors { vec3 }
+import ./sphere { Direction, Rgb }
+
+// The cells are numbered row by row from the top left, and a row has twice as many as a column.
+// Their geometry is kept in tables, since the loops over them are too hot for sines.
+pub type Grid {
+  pub readonly rows: Size,
+  pub readonly columns: Size,
+  row_facts: List<RowFacts>,
+  horizon: List<Direction>,  // the level direction of each column
+}
+
+data RowFacts { sine: F64, cosine: F64, cell_area: F64 }
+
+pub fn Grid.new(rows: Size) -> Grid {
+  require rows > 0
+
+  columns = 2 * rows
+  row_facts = List.filled_by(rows, row => {
+    (top, bottom) = (F64(row) / F64(rows), F64(row + 1) / F64(rows))
+    elevation = elevation_at((top + bottom) / 2.0)
+    cell_area = band_area(top, bottom) / F64(columns)
+    RowFacts { sine: elevation.sin(), cosine: elevation.cos(), cell_area }
+  })
+
+  horizon = List.filled_by(
+    columns,
+    column => sphere.direction((F64(column) + 0.5) * tau / F64(columns), 0.0),
+  )
+  Grid { rows, columns, row_facts, horizon }
+}
+
+// A depth is a place down the picture, from 0 at its top edge to 1 at its bottom edge.
+pub fn elevation_at(depth: F64) -> F64 { pi * (0.5 - depth) }
+
+pub fn depth_at(elevation: F64) -> F64 { 0.5 - elevation / pi }
+
+// Returns the solid angle between two depths. This is tau times a difference of cosines, written as
+// a product so that a thin band at a pole keeps its digits.
+pub fn band_area(top: F64, bottom: F64) -> F64 {
+  2.0 * tau * (pi * (top + bottom) / 2.0).sin() * (pi * (bottom - top) / 2.0).sin()
+}
+
+pub fn Grid.cell_count(self) -> Size { @rows * @columns }
+
+// Returns a cell's solid angle.
+pub fn Grid.area(self, cell: Int) -> F64 { @row_facts[cell / @columns].cell_area }
+
+pub fn Grid.center(self, cell: Int) -> Direction {
+  row = @row_facts[cell / @columns]
+  level = @horizon[cell % @columns]
+  vec3(level.x * row.cosine, row.sine, level.z * row.cosine)
+}
+
+// Returns the cell of a coarser grid that holds one of this grid's cells.
+pub fn Grid.coarse_cell(self, cell: Int, coarse: Grid) -> Int {
+  row = cell / @columns * coarse.rows / @rows
+  column = cell % @columns * coarse.rows / @rows
+  row * coarse.columns + column
+}
+
+// Visits the cells around one. The first and last columns are neighbors, so nothing that's built on
+// this can tell where the picture's seam is.
+pub fn Grid.each_neighbor(self, cell: Int, visit: fn(Int)) {
+  (row, column) = (cell / @columns, cell % @columns)
+  for near_row in max(row - 1, 0)..min(row + 2, @rows) {
+    for step in -1..=1 {
+      neighbor = near_row * @columns + (column + step).floor_mod(@columns)
+      if neighbor != cell { visit(neighbor) }
+    }
+  }
+}
+
+// A cell holds light, which is radiance times solid angle, so that cells can simply be added.
+pub data Sky { grid: Grid, light: List<Rgb> }
+
+pub fn Sky.dark(rows: Size) -> Sky {
+  grid = Grid(rows)
+  light = List.filled(grid.cell_count(), Rgb {})
+  Sky { grid, light }
+}
+
+pub fn Sky.radiance(self, cell: Int) -> Rgb { @light[cell] / @grid.area(cell) }
+
+// Adds each row by itself first, which keeps the rounding far below a unit of light.
+pub fn Sky.total(self) -> Rgb {
+  var total = Rgb {}
+  for row in @light.chunks(@grid.columns) {
+    var row_total = Rgb {}
+    for light in row { row_total += light }
+    total += row_total
+  }
+
+  total
+}
+
+pub fn Sky.coarsened(self, rows: Size) -> Sky {
+  require rows > 0, @grid.rows % rows == 0
+
+  var coarse = Sky.dark(rows)
+  step = @grid.rows / rows
+  for row in 0..@grid.rows {
+    for column in 0..coarse.grid.columns {
+      start = row * @grid.columns + column * step
+      edit sum = coarse.light[row / step * coarse.grid.columns + column]
+      for light in @light[start..start + step] { sum += light }
+    }
+  }
+
+  coarse
+}
