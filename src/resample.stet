@@ -1,0 +1,69 @@
+// Turns a picture of any size into a Sky, without gaining or losing light: each pixel's light is
+// shared among the cells that it overlaps, by solid angle.
+import ./sky { Sky, band_area }
+import ./sphere { Rgb }
+
+// The coarsest sky is the one that the glow is fitted on. The finest has cells of 0.35 degrees,
+// which is smaller than the sun.
+const min_rows = 32
+const max_rows = 512
+
+// Running sums for each column of a picture, with a list for each color so that loops vectorize.
+pub data ColumnSums { red: List<F64>, green: List<F64>, blue: List<F64> }
+  where green.size == red.size, blue.size == red.size
+
+pub fn ColumnSums.new(width: Size) -> ColumnSums {
+  ColumnSums {
+    red: List.filled(width, 0.0),
+    green: List.filled(width, 0.0),
+    blue: List.filled(width, 0.0),
+  }
+}
+
+// `add_row(row, weight, sums)` has to add a row's pixels, times the weight, to the sums. Row 0 is
+// the top one. The rows are read on all cores, and the picture is never unpacked as a whole.
+pub fn to_sky<E>(
+  width: Int,
+  height: Int,
+  add_row: pure fn(Int, F64, edit ColumnSums) fails E,
+) -> Sky fails E {
+  require width > 0, height > 0
+
+  rows = rows_for(width, height)
+  columns = 2 * rows
+  var sky = Sky.dark(rows)
+  sky.light.parallel_chunks(columns, (first, edit cells) => {
+    var sums = ColumnSums(width)
+    span = F64(rows * height)
+    each_overlap(first / columns, rows, height, (row, from, to) => {
+      add_row(row, band_area(F64(from) / span, F64(to) / span) / F64(width), edit sums)
+    })
+
+    for column in 0..columns {
+      var light = Rgb {}
+      each_overlap(column, columns, width, (x, from, to) => {
+        light += Rgb { red: sums.red[x], green: sums.green[x], blue: sums.blue[x] } * F64(to - from)
+      })
+
+      cells[column] = light / F64(columns)
+    }
+  })
+
+  sky
+}
+
+fn rows_for(width: Int, height: Int) -> Size {
+  var rows = min_rows
+  while rows < max_rows and (rows < height or 2 * rows < width) { rows *= 2 }
+  rows
+}
+
+// A line is divided both into cells and into pixels. This visits each pixel that overlaps a cell,
+// with the ends of the overlap, on a scale where the line is `cells * pixels` long.
+inline fn each_overlap<E>(cell: Int, cells: Int, pixels: Int, visit: fn(Int, Int, Int) fails E)
+    fails E {
+  (start, end) = (cell * pixels, (cell + 1) * pixels)
+  for pixel in start / cells..end.ceil_div(cells) {
+    visit(pixel, max(start, pixel * cells), min(end, (pixel + 1) * cells))
+  }
+}
