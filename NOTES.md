@@ -15,3 +15,10 @@
 4. A preset is never larger than my budget.
 5. A damaged picture or preset is refused with a reason, and never crashes the command.
 6. My picture is never overwritten.
+
+## Other rules
+- A picture of any shape is taken to cover the whole sphere, with the zenith along its top edge.
+- Pixels count as they're stored. Radiance's EXPOSURE and COLORCORR lines are ignored, and a color is
+  its mantissa times 2 ^ (exponent - 136), with no half added.
+- A Radiance file is refused if it's XYZE, isn't in the order `-Y +X`, or uses the old run-length
+  encoding.
