@@ -22,3 +22,5 @@
   its mantissa times 2 ^ (exponent - 136), with no half added.
 - A Radiance file is refused if it's XYZE, isn't in the order `-Y +X`, or uses the old run-length
   encoding.
+- A PFM file is refused if a pixel is negative, infinite or not a number. Only the sign of its scale
+  is used.

@@ -1,0 +1,47 @@
+import math { pi }
+
+fn little_endian(header: Str, values: [F32]) -> List<u8> {
+  var file = copy header.bytes
+  for value in values { file.put_le32(value.bits()) }
+  file
+}
+
+test "color and gray, in both byte orders" {
+  color = read(little_endian("PF\n1 1\n-1.0\n", [1.0, 2.0, 3.0])).total() / (4.0 * pi)
+  expect color.red.is_near(1.0, 1e-12)
+    and color.green.is_near(2.0, 1e-12)
+    and color.blue.is_near(3.0, 1e-12)
+
+  gray = read("Pf 1 1 1 ".bytes + [0x40, 0, 0, 0]).total() / (4.0 * pi)
+  expect gray.red.is_near(2.0, 1e-12) and gray.green == gray.red and gray.blue == gray.red
+}
+
+test "the first row is the bottom one" {
+  sky = read(little_endian("Pf\n1 2\n-1\n", [1.0, 0.0]))
+  expect sky.light[0].red == 0.0 and sky.light[sky.light.size - 1].red > 0.0
+}
+
+test "a pixel may start with a byte that looks like a blank" {
+  expect read("Pf\n1 1\n-1\n".bytes + ['\n', ' ', 0x80, 0x3f]).total().red > 4.0 * pi
+}
+
+test "a pixel that isn't light is refused, with its position" {
+  var values = List.filled(12, F32(1.0))
+  values[3 + each(0..3)] = each(F32(-0.001), F32.infinity(), F32.nan())
+  expect read(little_endian("PF\n2 2\n-1\n", values)) fails :bad_pixel(1, 1)
+}
+
+test "a file of the wrong size is refused" {
+  file = little_endian("PF\n1 1\n-1\n", [1.0, 2.0, 3.0])
+  for size in 0..file.size { expect read(file[..size]) fails :truncated | :bad_header }
+  expect read(file + [0]) fails :trailing_bytes
+  expect read("PF\n2147483647 2147483647\n-1\n") fails :truncated
+  expect read(each("PF\n0 1\n-1\n", "PF\n1 1\n0\n", "PFX\n1 1\n1\n")) fails :bad_header
+}
+
+test "a changed byte never causes a panic" (position: u8, byte: u8) {
+  var file = little_endian("PF\n2 1\n-1\n", [1.0, 2.0, 3.0, 0.0, 1e38, 1e-44])
+  file[Int(position) % file.size] = byte
+  sky = read(file) catch _ { return }
+  expect sky.total().sum().is_finite()
+}
