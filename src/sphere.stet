@@ -42,3 +42,7 @@ pub fn Rgb.excess_over(self, other: Rgb) -> Rgb {
     blue: max(@blue - other.blue, 0.0),
   }
 }
+
+pub fn Rgb.max(self, other: Rgb) -> Rgb {
+  Rgb { red: max(@red, other.red), green: max(@green, other.green), blue: max(@blue, other.blue) }
+}
