@@ -1,0 +1,126 @@
+// A preset's bytes. Numbers are little-endian, and preset.stet says what they mean.
+//
+//   header, 18 bytes   "SL", the version (1), the unit's exponent (i8), the red, green and blue
+//                      totals (u32), the number of lamps (u8), the number of lobes (u8)
+//   each lamp, 12      azimuth, depth, size, red, green, blue (u16)
+//   each lobe, 9       azimuth, depth, focus (u8), red, green, blue (u16)
+import ./preset { Lamp, Lobe, Preset, Tint }
+import ./units { Totals }
+
+pub const header_size = 18
+pub const lamp_size = 12
+pub const lobe_size = 9
+
+const signature: [u8; 3] = ['S', 'L', 1]
+
+pub type Damaged = not_a_preset | wrong_size | light_without_source
+
+Damaged is Shown {
+  fn text(self) -> LogLine {
+    match self {
+      :not_a_preset => "this isn't a lighting preset, or is from another version"
+      :wrong_size => "the preset is cut short, or has more data after its end"
+      :light_without_source => "the preset has light that no lamp or lobe gives off"
+    }
+  }
+}
+
+pub fn encode(preset: Preset) -> List<u8> {
+  claim result.size == header_size + lamp_size * preset.lamps.size + lobe_size * preset.lobes.size
+  claim describes(result, preset)
+
+  lobes_start = header_size + lamp_size * preset.lamps.size
+  var file = List.filled(lobes_start + lobe_size * preset.lobes.size, u8(0))
+  file[..3].copy_from(signature)
+  file[3] = u8.wrap(preset.totals.exponent)
+  for channel in 0..3 {
+    file.store_le32(4 + 4 * channel, preset.totals.units[channel])
+  }
+
+  file[16] = u8(preset.lamps.size)
+  file[17] = u8(preset.lobes.size)
+
+  for i, lamp in preset.lamps {
+    at = header_size + lamp_size * i
+    file.store_le16(at, lamp.azimuth)
+    file.store_le16(at + 2, lamp.depth)
+    file.store_le16(at + 4, lamp.size)
+    store_tint(edit file, at + 6, lamp.tint)
+  }
+
+  for i, lobe in preset.lobes {
+    at = lobes_start + lobe_size * i
+    file[at] = lobe.azimuth
+    file[at + 1] = lobe.depth
+    file[at + 2] = lobe.focus
+    store_tint(edit file, at + 3, lobe.tint)
+  }
+
+  file
+}
+
+fn store_tint(edit file: [u8], at: Int, tint: Tint) {
+  file.store_le16(at, tint.red)
+  file.store_le16(at + 2, tint.green)
+  file.store_le16(at + 4, tint.blue)
+}
+
+pub fn decode(file: [u8]) -> Preset fails Damaged {
+  claim never panics
+  claim if succeeds { describes(file, result) }
+
+  if not file.starts_with(signature) { fail :not_a_preset }
+  if file.size < header_size { fail :wrong_size }
+  (lamp_count, lobe_count) = (Int(file[16]), Int(file[17]))
+  lobes_start = header_size + lamp_size * lamp_count
+  if file.size != lobes_start + lobe_size * lobe_count { fail :wrong_size }
+
+  totals = totals_in(file)
+  lamps = List.filled_by(lamp_count, i => lamp_at(file, header_size + lamp_size * i))
+  lobes = List.filled_by(lobe_count, i => lobe_at(file, lobes_start + lobe_size * i))
+  if not preset.has_source_for_each_color(totals, lamps, lobes) { fail :light_without_source }
+  Preset { totals, lamps, lobes }
+}
+
+fn totals_in(file: [u8]) -> Totals {
+  Totals {
+    exponent: i8.wrap(file[3]),
+    units: [file.load_le32(4), file.load_le32(8), file.load_le32(12)],
+  }
+}
+
+fn lamp_at(file: [u8], at: Int) -> Lamp {
+  Lamp {
+    azimuth: file.load_le16(at),
+    depth: file.load_le16(at + 2),
+    size: file.load_le16(at + 4),
+    tint: tint_at(file, at + 6),
+  }
+}
+
+fn lobe_at(file: [u8], at: Int) -> Lobe {
+  Lobe { azimuth: file[at], depth: file[at + 1], focus: file[at + 2], tint: tint_at(file, at + 3) }
+}
+
+fn tint_at(file: [u8], at: Int) -> Tint {
+  Tint { red: file.load_le16(at), green: file.load_le16(at + 2), blue: file.load_le16(at + 4) }
+}
+
+// Whether each part of a preset can be read from its place in the file.
+spec fn describes(file: [u8], preset: Preset) -> Bool {
+  lobes_start = header_size + lamp_size * preset.lamps.size
+  file.size == lobes_start + lobe_size * preset.lobes.size
+    and file.starts_with(signature)
+    and totals_in(file) == preset.totals
+    and file[16] == preset.lamps.size
+    and file[17] == preset.lobes.size
+    and every i, lamp in preset.lamps { lamp_at(file, header_size + lamp_size * i) == lamp }
+    and every i, lobe in preset.lobes { lobe_at(file, lobes_start + lobe_size * i) == lobe }
+}
+
+// Nothing calls this. Its claim is the proof that every preset survives being saved.
+pub fn reads_back(original: Preset) -> Bool {
+  claim succeeds and result
+
+  decode(encode(original)) == original
+}
