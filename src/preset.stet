@@ -3,6 +3,7 @@
 // A source doesn't store its light, but a weight for each color. Its light is that share of the
 // total, so however coarsely the weights are rounded, the sources add up to the totals.
 import math { pi, tau }
+import ./shapes { Disc, Glow }
 import ./sky
 import ./sphere { Channel, Direction, Rgb }
 import ./units { Totals }
@@ -48,13 +49,6 @@ pub fn Preset.amounts(self, channel: Channel) -> List<Int> {
 
   units.apportion(@totals.units[channel], weights(@lamps, @lobes, channel))
 }
-
-// A lamp or a lobe as it's fitted or drawn, before or after it's rounded to a preset's numbers.
-pub data Disc { axis: Direction, radius: F64 }
-pub data Glow { axis: Direction, sharpness: F64 }
-
-// At this sharpness, a lobe is half as bright 8.5 degrees from its axis.
-pub const max_sharpness = (255.0 / 32.0) * (255.0 / 32.0)
 
 pub fn Lamp.disc(self) -> Disc {
   Disc { axis: axis_of(@azimuth, @depth, 65_536), radius: (F64(@size) + 1.0) / 65_536.0 * pi / 2.0 }

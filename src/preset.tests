@@ -11,7 +11,7 @@ test "a lamp keeps its place and size, even at the seam or a pole" {
 
 test "a lobe keeps its place and sharpness" {
   axis = sphere.direction(each(0.0, 1.0, tau - 1e-9), each(-pi / 2.0, 0.3, pi / 2.0))
-  sharpness = each(0.0, 4.0, max_sharpness)
+  sharpness = each(0.0, 4.0, shapes.max_sharpness)
   glow = Preset.of(Totals.of(Rgb {}), [], [(Glow { axis, sharpness }, Rgb {})]).lobes[0].glow()
   expect (glow.axis - axis).length() < 0.015 and glow.sharpness.is_near(sharpness, 1e-9)
 }

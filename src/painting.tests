@@ -1,0 +1,35 @@
+// Helpers that paint skies for the tests, in the slow and obvious way. Angles are in degrees.
+import ./sky { Sky }
+import ./sphere { Direction, Rgb }
+
+pub fn toward(azimuth: F64, elevation: F64) -> Direction {
+  sphere.direction(azimuth.to_radians(), elevation.to_radians())
+}
+
+pub fn degrees_between(a: Direction, b: Direction) -> F64 {
+  a.cross(b).length().atan2(a.dot(b)).to_degrees()
+}
+
+pub fn gray(value: F64) -> Rgb { Rgb { red: value, green: value, blue: value } }
+
+pub fn paint(rows: Size, radiance: fn(Direction) -> Rgb) -> Sky {
+  var sky = Sky.dark(rows)
+  for cell in 0..sky.light.size {
+    sky.light[cell] = radiance(sky.grid.center(cell)) * sky.grid.area(cell)
+  }
+
+  sky
+}
+
+// These two are 1 on their axes, and fall to 0.
+pub fn disc(at: Direction, axis: Direction, radius: F64) -> F64 {
+  if degrees_between(at, axis) <= radius { 1.0 } else { 0.0 }
+}
+
+pub fn haze(at: Direction, axis: Direction, sharpness: F64) -> F64 {
+  (sharpness * (at.dot(axis) - 1.0)).exp()
+}
+
+pub fn is_close(a: Rgb, b: Rgb, tolerance: F64) -> Bool {
+  (a.excess_over(b) + b.excess_over(a)).sum() <= tolerance * b.sum()
+}
