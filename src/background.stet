@@ -1,0 +1,51 @@
+// Estimates what would be seen in each direction if there were no lamps.
+import math { pi }
+import parallel
+import ./sky { Grid, Sky }
+import ./sphere { Rgb }
+
+const rows = 16
+
+// A median ignores a lamp that covers less than half of this neighborhood.
+const reach = pi / 3.0
+
+pub type Background { grid: Grid, radiance: List<Rgb> }
+
+pub fn Background.of(sky: Sky) -> Background {
+  coarse = sky.coarsened(rows)
+  by_brightness =
+    List.filled_by(coarse.light.size, cell => cell).sorted_by(cell => coarse.radiance(cell).sum())
+  medians =
+    parallel.filled_by(coarse.light.size, cell => median_around(cell, coarse, by_brightness))
+
+  // A cell on the horizon holds both sky and ground. It takes the brighter, or else its strip of
+  // sky would stand out like a lamp.
+  radiance = List.filled_by(medians.size, cell => {
+    var brightest = medians[cell]
+    coarse.grid.each_neighbor(cell, neighbor => {
+      if medians[neighbor].sum() > brightest.sum() { brightest = medians[neighbor] }
+    })
+
+    brightest
+  })
+
+  Background { grid: coarse.grid, radiance }
+}
+
+// Returns the radiance behind one cell of a finer grid.
+pub fn Background.behind(self, grid: Grid, cell: Int) -> Rgb {
+  @radiance[grid.coarse_cell(cell, @grid)]
+}
+
+// Cells count by their area, so that the many small ones at a pole don't outvote the rest.
+fn median_around(middle: Int, sky: Sky, by_brightness: [Int]) -> Rgb {
+  (axis, edge) = (sky.grid.center(middle), reach.cos())
+  nearby = by_brightness.filter(cell => sky.grid.center(cell).dot(axis) > edge)
+  var area_left = math.sum_of(nearby, cell => sky.grid.area(cell)) / 2.0
+  for cell in nearby {
+    area_left -= sky.grid.area(cell)
+    if area_left <= 0.0 { return sky.radiance(cell) }
+  }
+
+  panic("half of the area is reached before all of it")
+}
