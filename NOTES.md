@@ -24,3 +24,8 @@
   encoding.
 - A PFM file is refused if a pixel is negative, infinite or not a number. Only the sign of its scale
   is used.
+- A lamp's peak is over 6 times as bright as the background around it, it has at least 0.2% of the
+  picture's light, and its radius is at most 45 degrees. It takes only the light above the background.
+- A bright patch stays in the glow if a lobe matches it better than a disc, as with a soft haze or a
+  long tube, or if it touches a source with more light, as glare does.
+- Lamps are found on a grid of at most 1024 by 512, so two that are under about 0.7 degrees apart are one.

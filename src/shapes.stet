@@ -5,6 +5,14 @@ import ./sphere { Direction }
 // Evenly bright, out to an angle from its axis.
 pub data Disc { axis: Direction, radius: F64 }
 
+// Returns the disc whose light has this mean direction, but with at least the given solid angle.
+pub fn Disc.with_mean(mean: Direction, min_area: F64) -> Disc? {
+  area = max(2.0 * tau * (1.0 - mean.length()), min_area)
+  Disc { axis: try mean.normalize(), radius: (1.0 - area / tau).acos() }
+}
+
+pub fn Disc.area(self) -> F64 { tau * (1.0 - @radius.cos()) }
+
 // A von Mises-Fisher lobe. Unlike a spherical harmonic, it's positive everywhere, so a sum of them
 // can't ring below zero beside a bright patch.
 pub data Glow { axis: Direction, sharpness: F64 }
@@ -54,4 +62,10 @@ fn mean_length(sharpness: F64) -> F64 { 1.0 / sharpness.tanh() - 1.0 / sharpness
 // From Banerjee and others, 2005. It's within about 5%.
 fn estimate_sharpness(length: F64) -> F64 {
   length * (3.0 - length * length) / (1.0 - length * length)
+}
+
+// Returns the radiance on the axis of a lobe that gives off one unit of light.
+pub fn Glow.peak(self) -> F64 {
+  if @sharpness == 0.0 { return 1.0 / (2.0 * tau) }
+  @sharpness / (tau * -(-2.0 * @sharpness).expm1())
 }

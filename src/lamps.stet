@@ -1,0 +1,175 @@
+// Finds the distinct bright sources in a sky.
+//
+// Starting from the brightest cell, each patch is flooded down to a tenth of its peak. A patch
+// becomes a lamp unless it's faint, is the glare around a stronger one, or is soft enough to be a
+// lobe. All the geometry is done with vectors and with neighbors that wrap, so the seam plays no
+// part.
+import math { pi }
+import parallel
+import vectors { vec3 }
+import ./background { Background }
+import ./shapes { Disc, Glow }
+import ./sky { Sky }
+import ./sphere { Direction, Rgb }
+
+// How many times brighter than the background a lamp's peak has to be, and any other cell of it.
+const peak_contrast = 6.0
+const edge_contrast = 2.0
+
+const edge_of_peak = 0.1
+const min_share = 0.002  // of all the light in the sky
+const max_radius = pi / 4.0
+
+// A lamp's fringe reaches this many times its radius, plus this many cells.
+const fringe_reach = 1.5
+
+// `parts` has the light that the lamp takes from each of its cells. The background stays behind.
+pub data Found { disc: Disc, light: Rgb, parts: List<Part> }
+pub data Part { cell: Int, light: Rgb }
+
+// Returns the lamps with the most light first.
+pub fn find(sky: Sky) -> List<Found> {
+  background = Background.of(sky)
+  min_light = min_share * sky.total().sum()
+  var field = Field.of(sky, background), lamps = List<Found>()
+  for peak in field.peaks(sky, background) {
+    if field.is_taken(peak) { continue }
+
+    var cells: List<Int> = [peak]
+    field.take_patch(edit cells, sky)
+    core = parts_in(cells, sky, background)
+    light = light_in(core).sum()
+    is_glare = field.mark(cells, light, sky)
+    if is_glare or light < min_light { continue }
+
+    disc = fit_disc(core, sky) else continue
+    field.take_fringe(edit cells, disc, sky)
+    parts = parts_in(cells, sky, background)
+    lamps.push(Found { disc, light: light_in(parts), parts })
+  }
+
+  lamps.sort_by(lamp => -lamp.light.sum())
+  lamps
+}
+
+type Field {
+  // How much brighter than the background each cell is, or 0 if it doesn't stand out.
+  excess: List<F64>,
+  taken: List<Bool>,
+
+  // For a cell in a patch, the light of the source that the patch is, or is the glare of.
+  source_light: List<F64>,
+}
+
+fn Field.of(sky: Sky, background: Background) -> Field {
+  size = sky.light.size
+  excess = parallel.filled_by(size, cell => {
+    (seen, behind) = (sky.radiance(cell).sum(), background.behind(sky.grid, cell).sum())
+    if seen > edge_contrast * behind { seen - behind } else { 0.0 }
+  })
+
+  Field { excess, taken: List.filled(size, false), source_light: List.filled(size, 0.0) }
+}
+
+fn Field.is_taken(self, cell: Int) -> Bool { @taken[cell] }
+
+// Returns the cells that are bright enough to start a lamp, brightest first.
+fn Field.peaks(self, sky: Sky, background: Background) -> List<Int> {
+  var peaks = List<Int>()
+  for cell, excess in @excess {
+    if excess > 0.0 and excess > (peak_contrast - 1.0) * background.behind(sky.grid, cell).sum() {
+      peaks.push(cell)
+    }
+  }
+
+  // Positive floats are in the same order as their bits, and sorting by an integer is faster.
+  peaks.sort_by_int(cell => -Int(@excess[cell].bits()))
+  peaks
+}
+
+// Grows a list that holds a peak into the peak's patch.
+fn Field.take_patch(edit self, edit cells: List<Int>, sky: Sky) {
+  floor = edge_of_peak * @excess[cells[0]]
+  @taken[cells[0]] = true
+  flood(edit cells, edit @taken, sky, (_, to) => @excess[to] >= floor)
+}
+
+// Adds a lamp's soft or partly covered edge. It only goes downhill, to stay out of other lamps.
+fn Field.take_fringe(edit self, edit cells: List<Int>, disc: Disc, sky: Sky) {
+  edge = (fringe_reach * (disc.radius + pi / F64(sky.grid.rows))).cos()
+  flood(edit cells, edit @taken, sky, (from, to) => {
+    0.0 < @excess[to] <= @excess[from] and sky.grid.center(to).dot(disc.axis) >= edge
+  })
+
+  for cell in cells { @source_light[cell] = @source_light[cells[0]] }
+}
+
+// Records a patch's light, and returns true if the patch is glare, because it touches a stronger
+// source.
+fn Field.mark(edit self, cells: [Int], light: F64, sky: Sky) -> Bool {
+  var strongest = light
+  for cell in cells {
+    sky.grid.each_neighbor(cell, neighbor => {
+      strongest = max(strongest, @source_light[neighbor])
+    })
+  }
+
+  for cell in cells { @source_light[cell] = strongest }
+  strongest > light
+}
+
+// Takes every free cell that can be reached from the listed ones, and adds it to them.
+fn flood(edit cells: List<Int>, edit taken: [Bool], sky: Sky, can_step: fn(Int, Int) -> Bool) {
+  var next = 0
+  while next < cells.size {
+    from = cells[next]
+    sky.grid.each_neighbor(from, to => {
+      if not taken[to] and can_step(from, to) {
+        taken[to] = true
+        cells.push(to)
+      }
+    })
+
+    next += 1
+  }
+}
+
+fn parts_in(cells: [Int], sky: Sky, background: Background) -> List<Part> {
+  cells.map(cell => {
+    behind = background.behind(sky.grid, cell) * sky.grid.area(cell)
+    Part { cell, light: sky.light[cell].excess_over(behind) }
+  })
+}
+
+fn light_in(parts: [Part]) -> Rgb {
+  var light = Rgb {}
+  for part in parts { light += part.light }
+  light
+}
+
+// Returns none if the patch is too wide to be a lamp, or if a lobe would match it better.
+fn fit_disc(parts: [Part], sky: Sky) -> Disc? {
+  light = light_in(parts).sum()
+  var mean = vec3(0.0, 0.0, 0.0)
+  for part in parts {
+    mean += sky.grid.center(part.cell) * (part.light.sum() / light)
+  }
+
+  disc = try Disc.with_mean(mean, min_area: sky.grid.area(parts[0].cell))
+  if disc.radius > max_radius { return none }
+
+  glow = Glow.with_mean(mean)
+  (edge, disc_radiance, glow_radiance) =
+    (disc.radius.cos(), light / disc.area(), light * glow.peak())
+  as_disc = overlap(parts, sky, at => if at.dot(disc.axis) >= edge { disc_radiance } else { 0.0 })
+  as_glow = overlap(parts, sky, at => glow_radiance * glow.falloff(at))
+  if as_disc >= as_glow { disc } else { none }
+}
+
+// Returns how much of a patch's light a shape puts in the right place.
+fn overlap(parts: [Part], sky: Sky, radiance: fn(Direction) -> F64) -> F64 {
+  math.sum_of(
+    parts,
+    part => min(part.light.sum(), radiance(sky.grid.center(part.cell)) * sky.grid.area(part.cell)),
+  )
+}

@@ -1,0 +1,85 @@
+import ./painting { degrees_between, disc, gray, haze, is_close, paint, toward }
+
+const orange = Rgb { red: 900.0, green: 500.0, blue: 100.0 }
+
+test "a lamp's direction, size and color are found, wherever it is" {
+  axis = each(
+    toward(123.0, 20.0),
+    toward(0.0, 0.0),
+    toward(357.0, -55.0),
+    toward(0.0, 90.0),
+    toward(40.0, -85.0),
+  )
+  radius = each(8.0, 25.0)
+  [lamp] = find(paint(64, at => gray(1.0) + orange * disc(at, axis, radius)))
+    else panic("expected one lamp")
+  expect degrees_between(lamp.disc.axis, axis) < 0.7
+  expect lamp.disc.radius.to_degrees().is_near(radius, 0.7)
+  expect is_close(lamp.light, paint(64, at => orange * disc(at, axis, radius)).total(), 1e-9)
+}
+
+type Elevation = Int where -90 <= it <= 90
+type Radius = Int where 5 <= it <= 25
+type Offset = Int where -100 <= it <= 100
+
+test "a lamp across the seam is the same lamp as one in the middle" (
+  elevation: Elevation,
+  radius: Radius,
+  offset: Offset,
+) {
+  // The small fractions keep a cell's center from lying exactly on the disc's edge.
+  (azimuth, up, size) = (F64(offset * radius) / 100.0 + 0.013, F64(elevation), F64(radius) + 0.017)
+  (at_seam, in_middle) = (toward(azimuth, up), toward(azimuth + 180.0, up))
+  [split] = find(paint(32, at => gray(1.0) + orange * disc(at, at_seam, size)))
+    else panic("expected one lamp")
+  [whole] = find(paint(32, at => gray(1.0) + orange * disc(at, in_middle, size)))
+    else panic("expected one lamp")
+  turned = vec3(-whole.disc.axis.x, whole.disc.axis.y, -whole.disc.axis.z)
+  expect degrees_between(split.disc.axis, turned) < 1e-6
+  expect split.disc.radius.is_near(whole.disc.radius, 1e-6)
+    and is_close(split.light, whole.light, 1e-9)
+}
+
+test "two cells that only meet at a corner, across the seam, are one lamp" {
+  var sky = Sky.dark(32)
+  sky.light[10 * 64] = orange
+  sky.light[12 * 64 - 1] = orange
+  expect find(sky).map(lamp => lamp.light) == [orange * 2.0]
+}
+
+test "separate lamps stay separate, with the most light first" {
+  (small, large) = (toward(350.0, 10.0), toward(15.0, 10.0))
+  lamps = find(
+    paint(64, at => gray(1.0) + orange * disc(at, small, 4.0) + gray(200.0) * disc(at, large, 12.0))
+  )
+  expect lamps.size == 2
+  expect degrees_between(lamps[0].disc.axis, large) < 1.0
+    and degrees_between(lamps[1].disc.axis, small) < 1.0
+}
+
+test "the glare around a lamp isn't another lamp" {
+  axis = toward(0.0, 30.0)
+  sky = paint(
+    128,
+    at => gray(1.0) + orange * (100.0 * haze(at, axis, 1500.0) + 0.3 * haze(at, axis, 60.0)),
+  )
+  [lamp] = find(sky) else panic("expected one lamp")
+  expect lamp.disc.radius.to_degrees() < 3.5 and lamp.light.sum() > 0.85 * sky.total().sum()
+}
+
+test "a hot pixel doesn't hide the lamp that it's in" {
+  axis = toward(180.0, 0.0)
+  var sky = paint(128, at => gray(1.0) + orange * disc(at, axis, 25.0))
+  sky.light[64 * 256 + 128] *= 50.0
+  expect find(sky)[0].disc.radius.to_degrees().is_near(25.0, 1.0)
+}
+
+test "smooth or even light has no lamps" {
+  expect find(Sky.dark(32)).is_empty()
+  expect find(paint(32, _ => gray(7.0))).is_empty()
+  expect find(paint(32, at => gray(if at.y > 0.1 { 100.0 } else { 1.0 }))).is_empty()
+  expect find(paint(32, at => gray(if at.y.abs() < 0.1 { 100.0 } else { 1.0 }))).is_empty()
+  sharpness = each(5.0, 15.0, 50.0)
+  expect find(paint(64, at => gray(1.0) + orange * haze(at, toward(0.0, 20.0), sharpness)))
+    .is_empty()
+}
