@@ -111,3 +111,10 @@ pub fn Sky.coarsened(self, rows: Size) -> Sky {
 
   coarse
 }
+
+// Returns the share of this sky's light that's missing from the same cell and color of another.
+pub fn Sky.misplaced_in(self, other: Sky) -> F64 {
+  total = @total().sum()
+  if total == 0.0 { return 0.0 }
+  math.sum_of_pairs(@light, other.light, (wanted, got) => wanted.excess_over(got).sum()) / total
+}

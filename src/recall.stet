@@ -1,0 +1,88 @@
+// Draws a preset as a sky, in the units of the picture that it came from.
+import math { pi, tau }
+import parallel
+import ./preset { Preset }
+import ./shapes { Disc, Glow }
+import ./sky { Grid, Sky }
+import ./sphere { Rgb }
+import ./units
+
+// A disc is drawn in level slices, at least this many in all and this many for each row of cells.
+const min_slices = 32
+const slices_per_row = 4
+
+// Each source is scaled by what it comes to on this grid, so any grid gets all of its light.
+pub fn draw(preset: Preset, rows: Size) -> Sky {
+  var sky = Sky.dark(rows)
+  lights = source_lights(preset)
+  for i, lamp in preset.lamps { add_disc(edit sky, lamp.disc(), lights[i]) }
+  for i, lobe in preset.lobes {
+    add_glow(edit sky, lobe.glow(), lights[preset.lamps.size + i])
+  }
+
+  sky
+}
+
+fn source_lights(preset: Preset) -> List<Rgb> {
+  (red, green, blue) = (preset.amounts(0), preset.amounts(1), preset.amounts(2))
+  unit = units.unit_size(preset.totals.exponent)
+  List.filled_by(
+    red.size,
+    i => Rgb { red: F64(red[i]), green: F64(green[i]), blue: F64(blue[i]) } * unit,
+  )
+}
+
+fn add_glow(edit sky: Sky, glow: Glow, light: Rgb) {
+  footprint = parallel.filled_by(
+    sky.light.size,
+    cell => glow.falloff(sky.grid.center(cell)) * sky.grid.area(cell),
+  )
+  scaled = light / math.sum(footprint)
+  for cell, part in footprint { sky.light[cell] += scaled * part }
+}
+
+fn add_disc(edit sky: Sky, disc: Disc, light: Rgb) {
+  footprint = disc_footprint(disc, sky.grid)
+  scaled = light / math.sum_of(footprint, ((_, area)) => area)
+  for (cell, area) in footprint { sky.light[cell] += scaled * area }
+}
+
+// Returns pieces of a disc, each with its cell and its solid angle. Testing the cells' centers
+// would miss a disc that's smaller than a cell.
+fn disc_footprint(disc: Disc, grid: Grid) -> List<(Int, F64)> {
+  middle = sphere.elevation(disc.axis)
+  top = sky.depth_at(min(middle + disc.radius, pi / 2.0))
+  bottom = sky.depth_at(max(middle - disc.radius, -pi / 2.0))
+  slices = max(min_slices, floor((bottom - top) * F64(slices_per_row * grid.rows)))
+  thickness = (bottom - top) / F64(slices)
+  columns_per_radian = F64(grid.columns) / tau
+  center = sphere.azimuth(disc.axis) * columns_per_radian
+
+  var pieces = List<(Int, F64)>()
+  for slice in 0..slices {
+    depth = top + (F64(slice) + 0.5) * thickness
+    row = floor(depth * F64(grid.rows))
+    column_area =
+      sky.band_area(depth - thickness / 2.0, depth + thickness / 2.0) / F64(grid.columns)
+    reach = half_width(disc.radius, middle, sky.elevation_at(depth)) * columns_per_radian
+    (left, right) = (center - reach, center + reach)
+    for column in floor(left)..=floor(right) {
+      covered = min(right, F64(column + 1)) - max(left, F64(column))
+      pieces.push((row * grid.columns + column.floor_mod(grid.columns), covered * column_area))
+    }
+  }
+
+  pieces
+}
+
+// Returns how far a disc reaches to each side in azimuth, at one elevation. This is the haversine
+// formula, which stays accurate for a tiny disc. A slice that circles a pole reaches half a turn.
+fn half_width(radius: F64, middle: F64, elevation: F64) -> F64 {
+  spare = (radius / 2.0).sin().powi(2) - ((elevation - middle) / 2.0).sin().powi(2)
+  room = (elevation.cos() * middle.cos()).abs()
+  if spare >= room { pi } else { 2.0 * (spare / room).sqrt().asin() }
+}
+
+fn floor(value: F64) -> Int {
+  value.floor().to_int() else panic("a place on the grid is finite")
+}

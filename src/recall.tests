@@ -1,0 +1,54 @@
+import ./painting { disc, haze, is_close, paint, toward }
+import ./preset { Lamp, Lobe, Tint }
+import ./units { Totals }
+
+const white = Tint { red: 9, green: 9, blue: 9 }
+
+fn expect_all_light_and_none_negative(preset: Preset, rows: Size) {
+  sky = draw(preset, rows)
+  expect sky.light.all(light => light.red >= 0.0 and light.green >= 0.0 and light.blue >= 0.0)
+  in_units = sky.total() / units.unit_size(preset.totals.exponent)
+  for channel in 0..3 {
+    expect in_units.channel(channel).is_near(F64(preset.totals.units[channel]), 0.001)
+  }
+}
+
+type Rows = Int where 1 <= it <= 12
+
+test "any preset is drawn with all of its light, and none negative" (
+  totals: Totals,
+  lamps: List<Lamp>,
+  lobes: List<Lobe>,
+  rows: Rows,
+) {
+  even = Lobe { azimuth: 0, depth: 0, focus: 0, tint: white }
+  preset = Preset { totals, lamps: copy lamps.first_items(4), lobes: lobes.first_items(4) + [even] }
+  expect_all_light_and_none_negative(preset, rows)
+}
+
+test "so are the smallest and largest lamps, at the poles and the seam" {
+  lamp = Lamp {
+    azimuth: each(0, 65_535),
+    depth: each(0, 1, 32_768, 65_535),
+    size: each(0, 65_535),
+    tint: white,
+  }
+
+  totals = Totals { exponent: -3, units: [1_000_000_000, 1, 0] }
+  expect_all_light_and_none_negative(Preset { totals, lamps: [lamp], lobes: [] }, 32)
+}
+
+test "a lamp is drawn where a plain painting puts it" {
+  axis = each(toward(200.0, 10.0), toward(3.0, -40.0), toward(90.0, 80.0))
+  expected = paint(256, at => Rgb { red: disc(at, axis, 20.0) }).coarsened(16)
+  lamp = (Disc { axis, radius: 20.0.to_radians() }, expected.total())
+  expect expected.misplaced_in(draw(Preset.of(Totals.of(lamp.1), [lamp], []), 16)) < 0.02
+}
+
+test "a lobe is drawn where a plain painting puts it" {
+  axis = toward(0.0, 30.0)
+  expected = paint(16, at => Rgb { red: 1.0, blue: 3.0 } * haze(at, axis, 4.0))
+  lobe = (Glow { axis, sharpness: 4.0 }, expected.total())
+  drawn = draw(Preset.of(Totals.of(lobe.1), [], [lobe]), 16)
+  expect expected.misplaced_in(drawn) < 0.01 and is_close(drawn.total(), expected.total(), 1e-8)
+}
