@@ -6,18 +6,21 @@
 import math
 import vectors { vec3 }
 import ./shapes { Glow }
-import ./sky { Grid, Sky }
+import ./sky { Sky }
 import ./sphere { Rgb }
 
 const rounds_for_each_lobe = 8
 const final_rounds = 60
-const new_lobe_sharpness = 16.0
 
 // No more lobes are added once less than this share of the light is out of place.
 const good_enough = 0.005
 
-// A new lobe starts in one of the cells of a grid with this many rows.
-const seed_rows = 8
+// A new lobe starts in the cell of a very coarse grid where the most light is missing. Both sizes
+// are tried, since a narrow one alone would chase small hot spots and overlook a broad tint.
+table Seed | rows: Size | sharpness: F64 {
+  narrow   | 8          | 16.0
+  broad    | 2          | 4.0
+}
 
 // Returns each lobe with its light. There are none only if the sky is black.
 pub fn fit(sky: Sky, max_lobes: Int) -> List<(Glow, Rgb)> {
@@ -28,18 +31,41 @@ pub fn fit(sky: Sky, max_lobes: Int) -> List<(Glow, Rgb)> {
   if total.sum() == 0.0 { return [] }
 
   cells = Cells.of(sky)
-  var lobes: List<(Glow, Rgb)> = [(Glow { axis: sky.grid.center(0), sharpness: 0.0 }, total)]
   var drawing = Drawing(sky.light.size)
-  loop {
-    for _ in 0..rounds_for_each_lobe { refine(edit lobes, cells, edit drawing) }
-    if lobes.size == max_lobes { break }
-
-    drawing.draw(lobes, cells)
-    lobes.push(next_lobe(sky, drawing) else break)
+  even = Glow { axis: sky.grid.center(0), sharpness: 0.0 }
+  var best = settle([(even, total)], sky, cells, edit drawing)
+  while best.lobes.size < max_lobes and best.shortfall() >= good_enough * total.sum() {
+    narrow = settle(best.lobes + [best.next_lobe(:narrow, total)], sky, cells, edit drawing)
+    broad = settle(best.lobes + [best.next_lobe(:broad, total)], sky, cells, edit drawing)
+    best = if narrow.shortfall() < broad.shortfall() { narrow } else { broad }
   }
 
-  for _ in 0..final_rounds { refine(edit lobes, cells, edit drawing) }
-  lobes
+  for _ in 0..final_rounds { refine(edit best.lobes, cells, edit drawing) }
+  best.lobes
+}
+
+// `missing` is the light that the lobes fail to put in each cell.
+data Attempt { lobes: List<(Glow, Rgb)>, missing: Sky }
+
+fn settle(take lobes: List<(Glow, Rgb)>, sky: Sky, cells: Cells, edit drawing: Drawing) -> Attempt {
+  claim result.lobes.size == old lobes.size
+
+  for _ in 0..rounds_for_each_lobe { refine(edit lobes, cells, edit drawing) }
+  drawing.draw(lobes, cells)
+  light =
+    List.filled_by(sky.light.size, cell => sky.light[cell].excess_over(drawing.light_at(cell)))
+  Attempt { lobes, missing: Sky { grid: sky.grid, light } }
+}
+
+fn Attempt.shortfall(self) -> F64 { @missing.total().sum() }
+
+fn Attempt.next_lobe(self, seed: Seed, total: Rgb) -> (Glow, Rgb) {
+  blocks = @missing.coarsened(seed.rows)
+  worst = blocks.light.find_max_by(light => light.sum()) else panic("a grid has cells")
+
+  // A color that started at zero would stay there, so the lobe gets a trace of each.
+  light = blocks.light[worst] + total * 1e-4
+  (Glow { axis: blocks.grid.center(worst), sharpness: seed.sharpness }, light)
 }
 
 // The sky, with a list for each number so that loops over the cells vectorize.
@@ -68,6 +94,10 @@ data Drawing {
 
 fn Drawing.new(size: Size) -> Drawing {
   Drawing { light: [List.filled(size, 0.0), List.filled(size, 0.0), List.filled(size, 0.0)] }
+}
+
+fn Drawing.light_at(self, cell: Int) -> Rgb {
+  Rgb { red: @light[0][cell], green: @light[1][cell], blue: @light[2][cell] }
 }
 
 fn Drawing.draw(edit self, lobes: [(Glow, Rgb)], cells: Cells) {
@@ -132,28 +162,4 @@ simd fn refine(edit lobes: [(Glow, Rgb)], cells: Cells, edit drawing: Drawing) {
     lobes[index] =
       (Glow.with_mean(if given.sum() > 0.0 { pull / given.sum() } else { pull }), given)
   }
-}
-
-// Starts a lobe where the most light is missing. Returns none if the fit is already good enough.
-fn next_lobe(sky: Sky, drawing: Drawing) -> (Glow, Rgb)? {
-  var missing = Sky.dark(sky.grid.rows)
-  for cell, wanted in sky.light {
-    drawn = Rgb {
-      red: drawing.light[0][cell],
-      green: drawing.light[1][cell],
-      blue: drawing.light[2][cell],
-    }
-
-    missing.light[cell] = wanted.excess_over(drawn)
-  }
-
-  total = sky.total()
-  blocks = missing.coarsened(seed_rows)
-  if blocks.total().sum() < good_enough * total.sum() { return none }
-
-  worst = try blocks.light.find_max_by(light => light.sum())
-
-  // A color that started at zero would stay there, so the lobe gets a trace of each.
-  light = blocks.light[worst] + total * 1e-4
-  (Glow { axis: blocks.grid.center(worst), sharpness: new_lobe_sharpness }, light)
 }

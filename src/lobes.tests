@@ -20,6 +20,18 @@ test "two colored glows are found, with one on the seam" {
     and is_close(found[1].1, warm_part.total(), 0.01)
 }
 
+test "a small hot spot doesn't take the lobe that a broad color needs" {
+  sky = paint(32, at => {
+    Rgb {
+      red: haze(at, toward(90.0, 0.0), 3.0),
+      green: haze(at, toward(200.0, 40.0), 3.0),
+      blue: haze(at, toward(300.0, -40.0), 3.0),
+    } + gray(2.5) * painting.disc(at, toward(150.0, -50.0), 5.0)
+  })
+
+  expect fit(sky, 3).all(((glow, _)) => glow.sharpness.is_near(3.0, 0.7))
+}
+
 // One round as the top of lobes.stet describes it, a cell at a time.
 fn plain_round(lobes: [(Glow, Rgb)], sky: Sky) -> List<(Glow, Rgb)> {
   drawn = lobes.map(((glow, light)) => {
