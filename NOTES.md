@@ -29,3 +29,7 @@
 - A bright patch stays in the glow if a lobe matches it better than a disc, as with a soft haze or a
   long tube, or if it touches a source with more light, as glare does.
 - Lamps are found on a grid of at most 1024 by 512, so two that are under about 0.7 degrees apart are one.
+- The strongest lamps are kept, and how many is chosen to misplace the least light on a grid of 5.6
+  degrees. The light of a lamp that's left out goes into the glow. There's always room for one lobe.
+- A preset has at most 255 lamps and 32 lobes, and stops adding lobes once they fit to 0.5%, so it may
+  be smaller than its budget. A black picture's preset has no sources.

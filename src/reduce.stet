@@ -1,0 +1,84 @@
+// Reduces a sky to a preset, and divides the byte budget between lamps and lobes.
+//
+// Each way to divide it is tried: the strongest lamps are kept, and the bytes that remain go to
+// lobes, which are fitted to everything else. The preset that misplaces the least light wins.
+import parallel
+import ./lamps { Found }
+import ./lobes
+import ./preset { Preset }
+import ./preset_file { header_size, lamp_size, lobe_size }
+import ./recall
+import ./sky { Grid, Sky }
+import ./units { Totals }
+
+// There's always room for one lobe, to hold the light that no lamp does.
+pub const min_budget = header_size + lobe_size
+
+pub type Budget = Int
+  where it >= min_budget, "has to be at least 27, which holds a header and one lobe"
+
+// The glow is fitted, and presets are judged, on a grid with cells of 5.6 degrees.
+const coarse_rows = 32
+
+// The glow is meant to be broad. More lobes than this would mostly trace texture.
+const max_lobes = 32
+
+// `misplaced` is the share of the light that the preset sends from the wrong direction.
+pub data Reduction { preset: Preset, misplaced: F64 }
+
+pub fn reduce(sky: Sky, budget: Budget) -> Reduction {
+  claim result.preset.totals == Totals.of(sky.total())
+  claim preset_file.encode(result.preset).size <= budget
+
+  totals = Totals.of(sky.total())
+  coarse = sky.coarsened(coarse_rows)
+  found = lamps.find(sky)
+  tried = parallel.map(splits(budget, found.size), split => {
+    kept = found[..split.lamps]
+    glows = lobes.fit(without(kept, sky.grid, coarse), split.lobes)
+    preset = Preset.of(totals, kept.map(lamp => (lamp.disc, lamp.light)), glows)
+    Reduction { preset, misplaced: coarse.misplaced_in(recall.draw(preset, coarse_rows)) }
+  })
+
+  tried.min_by(reduction => reduction.misplaced) else panic("there's always a split")
+}
+
+data Split { lamps: Size, lobes: Size }
+
+// Returns the ways to spend a budget, most lamps first. A lamp is only left out to make room for
+// lobes.
+fn splits(budget: Budget, lamps_found: Size) -> List<Split> {
+  claim result.size > 0
+  claim every split in result {
+    split.lamps <= lamps_found
+      and split.lobes > 0
+      and header_size + lamp_size * split.lamps + lobe_size * split.lobes <= budget
+  }
+
+  most_lamps = min(min(lamps_found, preset.max_sources), (budget - min_budget) / lamp_size)
+  var splits = List<Split>()
+  for lamps in reverse 0..most_lamps + 1 {
+    lobes = min((budget - header_size - lamp_size * lamps) / lobe_size, max_lobes)
+    splits.push(Split { lamps, lobes })
+    if lobes == max_lobes { break }
+  }
+
+  splits
+}
+
+// Returns the coarse sky without these lamps, which were found on the fine grid.
+fn without(lamps: [Found], fine: Grid, coarse: Sky) -> Sky {
+  var rest = copy coarse
+  for lamp in lamps {
+    for part in lamp.parts {
+      rest.light[fine.coarse_cell(part.cell, coarse.grid)] -= part.light
+    }
+  }
+
+  // Where a lamp was all that there was, only rounding is left, and it may be of either sign.
+  for cell, before in coarse.light {
+    rest.light[cell] = rest.light[cell].excess_over(before * 1e-12)
+  }
+
+  rest
+}
