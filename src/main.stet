@@ -3,16 +3,41 @@ import cli
 import io
 import system
 import ./listing
+import ./pfm
 import ./preset_file
+import ./radiance
+import ./reduce { Budget }
+import ./sky { Sky }
 
 // Reduces an all-around photograph to a few lamps and a smooth glow, with the same total light.
 type Command =
-  | show(preset: cli.File)  // list a preset's lamps, lobes and totals
+  | reduce(picture: cli.File, Options)  // reduce a panorama (.hdr or .pfm) to a preset
+  | show(preset: cli.File)              // list a preset's lamps, lobes and totals
+
+data Options {
+  preset: cli.File,      // where to write the preset
+  budget: Budget = 256,  // the most bytes that the preset may take
+}
 
 Command is cli.Cli
+Options is cli.Cli { preset as "--preset FILE", budget as "--budget BYTES" }
 
 // Each case holds the message for the user.
-type Failure = bad_input(Text) | write_failed(Text)
+type Failure = bad_input(Text) | bad_options(Text) | write_failed(Text)
+
+fn reduce_picture(picture: cli.File, options: Options) {
+  refuse_same_file(picture, options.preset, "--preset would overwrite the picture")
+  sky = read_sky(picture)
+  reduction = reduce.reduce(sky, options.budget)
+  file = preset_file.encode(reduction.preset)
+  save(options.preset, file)
+
+  misplaced = (100.0 * reduction.misplaced).to_fixed(1)
+  print(listing.text(reduction.preset))
+  print(
+    "The preset takes {file.size} of {options.budget} bytes, and misplaces {misplaced}% of the light.\n"
+  )
+}
 
 fn show(file: cli.File) {
   bytes = read(file)
@@ -20,8 +45,31 @@ fn show(file: cli.File) {
   print(listing.text(preset))
 }
 
+fn read_sky(file: cli.File) -> Sky {
+  bytes = read(file)
+  if radiance.has_signature(bytes) {
+    radiance.read(bytes) catch e { fail Failure.bad_input("{file.text()}: {e}") }
+  } else if pfm.has_signature(bytes) {
+    pfm.read(bytes) catch e { fail Failure.bad_input("{file.text()}: {e}") }
+  } else {
+    fail Failure.bad_input("{file.text()}: this isn't a Radiance (.hdr) or PFM picture")
+  }
+}
+
+fn refuse_same_file(first: cli.File, second: cli.File, message: Str) {
+  is_same = io.is_same_file(first.path(), second.path()) catch e {
+    fail Failure.bad_input(e.unquoted())
+  }
+
+  if is_same { fail Failure.bad_options(message) }
+}
+
 fn read(file: cli.File) -> List<u8> {
   io.read(file.path()) catch e { fail Failure.bad_input(e.unquoted()) }
+}
+
+fn save(file: cli.File, bytes: [u8]) {
+  io.save(file.path(), bytes) catch e { fail Failure.write_failed(e.unquoted()) }
 }
 
 fn print(text: Str) {
@@ -30,6 +78,7 @@ fn print(text: Str) {
 
 fn run(command: Command) {
   match command {
+    :reduce(picture, options) => reduce_picture(picture, options)
     :show(file) => show(file)
   }
 }
@@ -39,6 +88,7 @@ fn main() -> u8 {
   run(command) catch failure {
     return match failure {
       :bad_input(message) => io.report(1, "setlight: {system.unquoted_line(message)}")
+      :bad_options(message) => io.report(2, "setlight: {system.unquoted_line(message)}")
       :write_failed(message) => io.report(3, "setlight: {system.unquoted_line(message)}")
     }
   }

@@ -1,5 +1,5 @@
 // These tests run the real main on a simulated machine.
-import server/scenarios { CommandResult, run_command, write_file }
+import server/scenarios { CommandResult, read_file_bytes, run_command, write_file }
 
 fn with_tool(scene: fn()) { scenarios.run(main, autostart: false, scene) }
 
@@ -35,5 +35,57 @@ test "show refuses a missing or damaged preset" with scenarios {
       exit_code: 1,
       stderr: "setlight: x: the preset is cut short, or has more data after its end\n",
     }
+  })
+}
+
+// One pixel of 1, 0.5 and 0 covers the whole sphere, so the totals are 4 pi, 2 pi and 0.
+const even_picture: List<u8> = concat(["#?RADIANCE\n\n-Y 1 +X 1\n", [128, 64, 0, 129]])
+
+test "reduce writes a preset with the picture's totals" with scenarios {
+  listed = """
+    source     azimuth elevation    radius sharpness        red      green       blue
+    lobe 1      180.00     -0.35         -      0.00  125663706   62831853          0
+    total                                             125663706   62831853          0
+    One unit is 1e-7 of a pixel value times a steradian.
+
+    """
+
+  with_tool(() => {
+    write_file("in", even_picture)
+    summary = "The preset takes 27 of 256 bytes, and misplaces 0.0% of the light.\n"
+    expect run_command("reduce in --preset set") == CommandResult { stdout: listed + summary }
+    expect read_file_bytes("set")?.size == 27
+    expect run_command("show set") == CommandResult { stdout: listed }
+  })
+}
+
+test "a picture that can't be used is refused, and nothing is written" with scenarios {
+  (contents, reason) = each(
+    ("GIF89a", "this isn't a Radiance (.hdr) or PFM picture"),
+    ("#?RADIANCE\n\n-Y 1 +X 1\nab", "the picture is cut short"),
+    ("Pf 1 1 1 \u{e9}ab", "the pixel at x=0, y=0 is negative, infinite or not a number"),
+  )
+
+  with_tool(() => {
+    write_file("in", contents)
+    expect run_command("reduce in --preset set")
+      == CommandResult { exit_code: 1, stderr: "setlight: in: {reason}\n" }
+    expect read_file_bytes("set") is none
+  })
+}
+
+test "a budget that's too small is refused" with scenarios {
+  with_tool(() => {
+    refused = run_command("reduce in --preset set --budget 26")
+    expect refused.exit_code == 2 and refused.stderr.contains("has to be at least 27")
+  })
+}
+
+test "the picture is never overwritten" with scenarios {
+  with_tool(() => {
+    write_file("in", even_picture)
+    expect run_command("reduce in --preset ./in")
+      == CommandResult { exit_code: 2, stderr: "setlight: --preset would overwrite the picture\n" }
+    expect read_file_bytes("in") == even_picture
   })
 }
