@@ -33,3 +33,5 @@
   degrees. The light of a lamp that's left out goes into the glow. There's always room for one lobe.
 - A preset has at most 255 lamps and 32 lobes, and stops adding lobes once they fit to 0.5%, so it may
   be smaller than its budget. A black picture's preset has no sources.
+- `reduce` refuses to write both outputs to one file. It saves the preset first, which stays if the
+  ball then can't be saved.

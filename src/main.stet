@@ -2,6 +2,7 @@
 import cli
 import io
 import system
+import ./ball
 import ./listing
 import ./pfm
 import ./preset_file
@@ -16,21 +17,33 @@ type Command =
 
 data Options {
   preset: cli.File,      // where to write the preset
+  ball: cli.File,        // where to write the test ball, as a PNG
   budget: Budget = 256,  // the most bytes that the preset may take
 }
 
 Command is cli.Cli
-Options is cli.Cli { preset as "--preset FILE", budget as "--budget BYTES" }
+
+Options is cli.Cli {
+  preset as "--preset FILE", ball as "--ball FILE", budget as "--budget BYTES"
+}
 
 // Each case holds the message for the user.
 type Failure = bad_input(Text) | bad_options(Text) | write_failed(Text)
 
+const one_output = "--preset and --ball are the same file"
+
 fn reduce_picture(picture: cli.File, options: Options) {
   refuse_same_file(picture, options.preset, "--preset would overwrite the picture")
+  refuse_same_file(picture, options.ball, "--ball would overwrite the picture")
+  refuse_same_file(options.preset, options.ball, one_output)
   sky = read_sky(picture)
   reduction = reduce.reduce(sky, options.budget)
   file = preset_file.encode(reduction.preset)
   save(options.preset, file)
+
+  // Two names for a new file can only be recognized now that it exists.
+  refuse_same_file(options.preset, options.ball, one_output)
+  save(options.ball, ball.comparison(sky, reduction.preset))
 
   misplaced = (100.0 * reduction.misplaced).to_fixed(1)
   print(listing.text(reduction.preset))

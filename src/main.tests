@@ -53,8 +53,10 @@ test "reduce writes a preset with the picture's totals" with scenarios {
   with_tool(() => {
     write_file("in", even_picture)
     summary = "The preset takes 27 of 256 bytes, and misplaces 0.0% of the light.\n"
-    expect run_command("reduce in --preset set") == CommandResult { stdout: listed + summary }
+    expect run_command("reduce in --preset set --ball ball")
+      == CommandResult { stdout: listed + summary }
     expect read_file_bytes("set")?.size == 27
+    expect read_file_bytes("ball") is some([0x89, 'P', 'N', 'G', ..])
     expect run_command("show set") == CommandResult { stdout: listed }
   })
 }
@@ -68,15 +70,15 @@ test "a picture that can't be used is refused, and nothing is written" with scen
 
   with_tool(() => {
     write_file("in", contents)
-    expect run_command("reduce in --preset set")
+    expect run_command("reduce in --preset set --ball ball")
       == CommandResult { exit_code: 1, stderr: "setlight: in: {reason}\n" }
-    expect read_file_bytes("set") is none
+    expect read_file_bytes("set") is none and read_file_bytes("ball") is none
   })
 }
 
 test "a budget that's too small is refused" with scenarios {
   with_tool(() => {
-    refused = run_command("reduce in --preset set --budget 26")
+    refused = run_command("reduce in --preset set --ball ball --budget 26")
     expect refused.exit_code == 2 and refused.stderr.contains("has to be at least 27")
   })
 }
@@ -84,8 +86,27 @@ test "a budget that's too small is refused" with scenarios {
 test "the picture is never overwritten" with scenarios {
   with_tool(() => {
     write_file("in", even_picture)
-    expect run_command("reduce in --preset ./in")
+    expect run_command("reduce in --preset ./in --ball ball")
       == CommandResult { exit_code: 2, stderr: "setlight: --preset would overwrite the picture\n" }
+    expect run_command("reduce in --preset set --ball ./in")
+      == CommandResult { exit_code: 2, stderr: "setlight: --ball would overwrite the picture\n" }
     expect read_file_bytes("in") == even_picture
+  })
+}
+
+test "the ball never overwrites the preset" with scenarios {
+  with_tool(() => {
+    write_file("in", even_picture)
+    expect run_command("reduce in --preset set --ball ./set")
+      == CommandResult { exit_code: 2, stderr: "setlight: --preset and --ball are the same file\n" }
+    expect run_command("show set").exit_code == 0
+  })
+}
+
+test "an output that can't be written is reported" with scenarios {
+  with_tool(() => {
+    write_file("in", even_picture)
+    expect run_command("reduce in --preset nowhere/set --ball ball")
+      == CommandResult { exit_code: 3, stderr: "setlight: nowhere/set: no such file or folder\n" }
   })
 }

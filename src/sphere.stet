@@ -34,6 +34,8 @@ pub fn Rgb.channel(self, channel: Channel) -> F64 {
 // The colors count equally, so that a blue lamp matters as much as a green one.
 pub fn Rgb.sum(self) -> F64 { @red + @green + @blue }
 
+pub fn Rgb.largest(self) -> F64 { max(@red, max(@green, @blue)) }
+
 // Returns how far each color is above the other's, or zero where it's below.
 pub fn Rgb.excess_over(self, other: Rgb) -> Rgb {
   Rgb {

@@ -9,7 +9,7 @@ const digits = 9
 
 // Rounds to the unit that gives the largest color nine digits.
 pub fn Totals.of(light: Rgb) -> Totals {
-  largest = max(light.red, max(light.green, light.blue))
+  largest = light.largest()
   if largest == 0.0 { return Totals { exponent: 0, units: [0; 3] } }
 
   // No picture has a value above 2 ^ 128 or below 2 ^ -149, so the exponent fits.

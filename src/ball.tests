@@ -1,0 +1,57 @@
+import ./painting { disc, gray, haze, is_close, paint, toward }
+import ./reduce
+import ./units { Totals }
+
+fn stage() -> Sky {
+  paint(64, at => {
+    gray(0.2)
+      + Rgb { blue: 2.0 } * haze(at, toward(90.0, 0.0), 2.0)
+      + Rgb { red: 300.0, green: 200.0 } * disc(at, toward(290.0, 40.0), 6.0)
+  })
+}
+
+test "the matte ball matches a plain sum over every cell" {
+  sky = stage()
+  tile = matte(sky)
+  for (column, row) in [(128, 128), (200, 60), (30, 128), (128, 240)] {
+    var expected = Rgb {}
+    for cell, light in sky.light {
+      expected += light * max(normal_at(column, row).dot(sky.grid.center(cell)), 0.0)
+    }
+
+    expect is_close(tile[row * tile_size + column], expected * matte_reflectance / pi, 0.01)
+  }
+}
+
+test "the mirror shows what's behind the camera in its middle, and what's to the right on its right" {
+  tile = mirror(paint(32, at => Rgb {
+    red: disc(at, toward(0.0, 0.0), 15.0),
+    green: disc(at, toward(270.0, 0.0), 15.0),
+    blue: disc(at, toward(0.0, 90.0), 15.0),
+  }))
+
+  expect is_close(tile[128 * tile_size + 128], Rgb { red: 1.0 }, 1e-9)
+  expect is_close(tile[128 * tile_size + 128 + 85], Rgb { green: 1.0 }, 1e-9)
+  expect is_close(tile[(128 - 85) * tile_size + 128], Rgb { blue: 1.0 }, 1e-9)
+}
+
+test "the matte ball looks the same under a photograph and its preset" {
+  sky = stage()
+  pixels = comparison_pixels(sky, reduce.reduce(sky, 64).preset)
+  var worst = 0
+  for row in pixels[..2 * tile_size * tile_size].chunks(2 * tile_size) {
+    for x in 0..tile_size {
+      for channel in 0..3 {
+        worst = max(worst, (Int(row[x][channel]) - row[x + tile_size][channel]).abs())
+      }
+    }
+  }
+
+  expect worst <= 4
+}
+
+test "the photograph is on the left, and the preset is on the right" {
+  pixels = comparison_pixels(paint(32, _ => gray(5.0)), Preset.of(Totals.of(Rgb {}), [], []))
+  expect pixels[128 * 512 + 128] == [218, 218, 218] and pixels[384 * 512 + 128] == [255, 255, 255]
+  expect pixels[128 * 512 + 384] == [0, 0, 0] and pixels[384 * 512 + 384] == [0, 0, 0]
+}
