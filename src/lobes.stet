@@ -17,9 +17,9 @@ const good_enough = 0.005
 
 // A new lobe starts in the cell of a very coarse grid where the most light is missing. Both sizes
 // are tried, since a narrow one alone would chase small hot spots and overlook a broad tint.
-table Seed | rows: Size | sharpness: F64 {
-  narrow   | 8          | 16.0
-  broad    | 2          | 4.0
+table SeedSize | rows: Size | sharpness: F64 {
+  narrow       | 8          | 16.0
+  broad        | 2          | 4.0
 }
 
 // Returns each lobe with its light. There are none only if the sky is black.
@@ -34,9 +34,10 @@ pub fn fit(sky: Sky, max_lobes: Int) -> List<(Glow, Rgb)> {
   var drawing = Drawing(sky.light.size)
   even = Glow { axis: sky.grid.center(0), sharpness: 0.0 }
   var best = settle([(even, total)], sky, cells, edit drawing)
+  var narrow_seeds = Seeds(:narrow), broad_seeds = Seeds(:broad)
   while best.lobes.size < max_lobes and best.shortfall() >= good_enough * total.sum() {
-    narrow = settle(best.lobes + [best.next_lobe(:narrow, total)], sky, cells, edit drawing)
-    broad = settle(best.lobes + [best.next_lobe(:broad, total)], sky, cells, edit drawing)
+    narrow = settle(best.lobes + [narrow_seeds.next(best.missing, total)], sky, cells, edit drawing)
+    broad = settle(best.lobes + [broad_seeds.next(best.missing, total)], sky, cells, edit drawing)
     best = if narrow.shortfall() < broad.shortfall() { narrow } else { broad }
   }
 
@@ -59,13 +60,23 @@ fn settle(take lobes: List<(Glow, Rgb)>, sky: Sky, cells: Cells, edit drawing: D
 
 fn Attempt.shortfall(self) -> F64 { @missing.total().sum() }
 
-fn Attempt.next_lobe(self, seed: Seed, total: Rgb) -> (Glow, Rgb) {
-  blocks = @missing.coarsened(seed.rows)
-  worst = blocks.light.find_max_by(light => light.sum()) else panic("a grid has cells")
+// A cell's appeal halves each time that it's tried. Otherwise a detail that's too sharp for any
+// lobe would draw all the rest of them.
+data Seeds { size: SeedSize, appeal: List<F64> }
+
+fn Seeds.new(size: SeedSize) -> Seeds {
+  Seeds { size, appeal: List.filled(2 * size.rows * size.rows, 1.0) }
+}
+
+fn Seeds.next(edit self, missing: Sky, total: Rgb) -> (Glow, Rgb) {
+  blocks = missing.coarsened(@size.rows)
+  scores = List.filled_by(@appeal.size, cell => @appeal[cell] * blocks.light[cell].sum())
+  worst = scores.find_max_by(score => score) else panic("a grid has cells")
+  @appeal[worst] /= 2.0
 
   // A color that started at zero would stay there, so the lobe gets a trace of each.
   light = blocks.light[worst] + total * 1e-4
-  (Glow { axis: blocks.grid.center(worst), sharpness: seed.sharpness }, light)
+  (Glow { axis: blocks.grid.center(worst), sharpness: @size.sharpness }, light)
 }
 
 // The sky, with a list for each number so that loops over the cells vectorize.

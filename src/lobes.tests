@@ -32,6 +32,14 @@ test "a small hot spot doesn't take the lobe that a broad color needs" {
   expect fit(sky, 3).all(((glow, _)) => glow.sharpness.is_near(3.0, 0.7))
 }
 
+test "a point that no lobe can match doesn't draw them all" {
+  faint = toward(60.0, -20.0)
+  var sky = paint(32, at => gray(1.0 + 3.0 * haze(at, faint, 30.0)))
+  sky.light[10 * 64 + 40] += gray(2.0)
+  expect fit(sky, 6)
+    .any(((glow, _)) => degrees_between(glow.axis, faint) < 3.0 and glow.sharpness > 20.0)
+}
+
 // One round as the top of lobes.stet describes it, a cell at a time.
 fn plain_round(lobes: [(Glow, Rgb)], sky: Sky) -> List<(Glow, Rgb)> {
   drawn = lobes.map(((glow, light)) => {
