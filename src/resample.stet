@@ -29,7 +29,7 @@ pub fn to_sky<E>(
 ) -> Sky fails E {
   require width > 0, height > 0
 
-  rows = rows_for(width, height)
+  rows = rows_for(height)
   columns = 2 * rows
   var sky = Sky.dark(rows)
   sky.light.parallel_chunks(columns, (first, edit cells) => {
@@ -52,9 +52,10 @@ pub fn to_sky<E>(
   sky
 }
 
-fn rows_for(width: Int, height: Int) -> Size {
+// The width plays no part, since each row of the sky reads at least one whole row of the picture.
+fn rows_for(height: Int) -> Size {
   var rows = min_rows
-  while rows < max_rows and (rows < height or 2 * rows < width) { rows *= 2 }
+  while rows < max_rows and rows < height { rows *= 2 }
   rows
 }
 

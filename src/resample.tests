@@ -42,3 +42,7 @@ test "a pixel's light stays where it was" {
     expect (light.green > 0.0) == (cell / 64 / 2 == 5 and cell % 64 / 2 == 3)
   }
 }
+
+test "the sky is as fine as the picture is tall, within its limits" {
+  expect [1, 32, 33, 512, 8192].map(height => rows_for(height)) == [32, 32, 64, 512, 512]
+}
