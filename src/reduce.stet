@@ -9,6 +9,7 @@ import ./preset { Preset }
 import ./preset_file { header_size, lamp_size, lobe_size }
 import ./recall
 import ./sky { Grid, Sky }
+import ./sphere { Channel }
 import ./units { Totals }
 
 // There's always room for one lobe, to hold the light that no lamp does.
@@ -41,6 +42,16 @@ pub fn reduce(sky: Sky, budget: Budget) -> Reduction {
   })
 
   tried.min_by(reduction => reduction.misplaced) else panic("there's always a split")
+}
+
+// Nothing calls this. Its claim is the proof of the whole trip, from a sky through a preset's
+// bytes.
+pub fn conserves_light(sky: Sky, budget: Budget, channel: Channel) -> Bool {
+  claim succeeds and result
+
+  file = preset_file.encode(reduce(sky, budget).preset)
+  amounts = preset_file.decode(file).amounts(channel)
+  amounts.sum() == Totals.of(sky.total()).units[channel] and amounts.all(amount => amount >= 0)
 }
 
 data Split { lamps: Size, lobes: Size }
