@@ -26,9 +26,10 @@
   is used.
 - A lamp's peak is over 6 times as bright as the background around it, it has at least 0.2% of the
   picture's light, and its radius is at most 45 degrees. It takes only the light above the background.
-- A bright patch stays in the glow if a lobe matches it better than a disc, as with a soft haze or a
-  long tube, or if it touches a source with more light, as glare does.
-- Lamps are found on a grid of at most 1024 by 512, so two that are under about 0.7 degrees apart are one.
+- A bright patch stays in the glow if a lobe matches it better than a disc, as with a soft haze,
+  or if it touches a source with more light, as glare does.
+- Lamps are found on a grid of at most 1024 by 512, so two with a gap of under about 0.7
+  degrees may be taken as one.
 - The strongest lamps are kept, and how many is chosen to misplace the least light on a grid of 5.6
   degrees. The light of a lamp that's left out goes into the glow. There's always room for one lobe.
 - A preset has at most 255 lamps and 32 lobes, and stops adding lobes once they fit to 0.5%, so it may
