@@ -28,6 +28,10 @@
   picture's light, and its radius is at most 45 degrees. It takes only the light above the background.
 - A bright patch stays in the glow if a lobe matches it better than a disc, as with a soft haze,
   or if it touches a source with more light, as glare does.
+- Patches with exactly the same peak, such as the panes of a clipped window, are never each other's
+  glare. A dim bar between two of them goes to the one with more light, or to either if they tie.
+- A hot spot that's over 10 times as bright as the rest of its lamp can be a lamp of its own, whether
+  or not it's on the seam.
 - Lamps are found on a grid of at most 1024 by 512, so two with a gap of under about 0.7
   degrees may be taken as one.
 - The strongest lamps are kept, and how many is chosen to misplace the least light on a grid of 5.6

@@ -13,8 +13,13 @@ pub type Background { grid: Grid, radiance: List<Rgb> }
 
 pub fn Background.of(sky: Sky) -> Background {
   coarse = sky.coarsened(rows)
-  by_brightness =
-    List.filled_by(coarse.light.size, cell => cell).sorted_by(cell => coarse.radiance(cell).sum())
+
+  // Equally bright cells go by their color, since their own order depends on where the seam is.
+  by_brightness = List.filled_by(coarse.light.size, cell => cell).sorted_by(cell => {
+    color = coarse.radiance(cell)
+    (color.sum(), color.red, color.green)
+  })
+
   medians =
     parallel.filled_by(coarse.light.size, cell => median_around(cell, coarse, by_brightness))
 

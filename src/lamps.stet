@@ -32,25 +32,38 @@ pub fn find(sky: Sky) -> List<Found> {
   background = Background.of(sky)
   min_light = min_share * sky.total().sum()
   var field = Field.of(sky, background), lamps = List<Found>()
-  for peak in field.peaks(sky, background) {
-    if field.is_taken(peak) { continue }
+  peaks = field.peaks(sky, background)
 
-    var cells: List<Int> = [peak]
-    field.take_patch(edit cells, sky)
-    core = parts_in(cells, sky, background)
-    light = light_in(core).sum()
-    is_glare = field.mark(cells, light, sky)
-    if is_glare or light < min_light { continue }
+  // Equal peaks, such as the panes of a clipped window, come in an order that depends on where the
+  // seam is. So they all take their patches before any of them takes a fringe.
+  for equal_peaks in peaks.chunks_by(peak => field.excess[peak]) {
+    var cores = List<Core>()
+    for peak in equal_peaks {
+      if field.is_taken(peak) { continue }
 
-    disc = fit_disc(core, sky) else continue
-    field.take_fringe(edit cells, disc, sky)
-    parts = parts_in(cells, sky, background)
-    lamps.push(Found { disc, light: light_in(parts), parts })
+      cells = field.take_patch(peak, sky)
+      parts = parts_in(cells, sky, background)
+      light = light_in(parts).sum()
+      is_glare = field.mark(cells, light, sky)
+      if is_glare or light < min_light { continue }
+
+      disc = fit_disc(parts, sky) else continue
+      cores.push(Core { disc, light, cells })
+    }
+
+    cores.sort_by(core => -core.light)
+    for core in cores {
+      parts = parts_in(field.take_fringe(core, sky), sky, background)
+      lamps.push(Found { disc: core.disc, light: light_in(parts), parts })
+    }
   }
 
   lamps.sort_by(lamp => -lamp.light.sum())
   lamps
 }
+
+// A patch that has been accepted as a lamp, and doesn't have its fringe yet.
+data Core { disc: Disc, light: F64, cells: List<Int> }
 
 type Field {
   // How much brighter than the background each cell is, or 0 if it doesn't stand out.
@@ -87,21 +100,26 @@ fn Field.peaks(self, sky: Sky, background: Background) -> List<Int> {
   peaks
 }
 
-// Grows a list that holds a peak into the peak's patch.
-fn Field.take_patch(edit self, edit cells: List<Int>, sky: Sky) {
-  floor = edge_of_peak * @excess[cells[0]]
-  @taken[cells[0]] = true
+// Returns the cells of a peak's patch, starting with the peak.
+fn Field.take_patch(edit self, peak: Int, sky: Sky) -> List<Int> {
+  floor = edge_of_peak * @excess[peak]
+  var cells: List<Int> = [peak]
+  @taken[peak] = true
   flood(edit cells, edit @taken, sky, (_, to) => @excess[to] >= floor)
+  cells
 }
 
-// Adds a lamp's soft or partly covered edge. It only goes downhill, to stay out of other lamps.
-fn Field.take_fringe(edit self, edit cells: List<Int>, disc: Disc, sky: Sky) {
-  edge = (fringe_reach * (disc.radius + pi / F64(sky.grid.rows))).cos()
+// Returns a lamp's cells with its soft or partly covered edge. It only goes downhill, to stay out
+// of other lamps.
+fn Field.take_fringe(edit self, core: Core, sky: Sky) -> List<Int> {
+  edge = (fringe_reach * (core.disc.radius + pi / F64(sky.grid.rows))).cos()
+  var cells = copy core.cells
   flood(edit cells, edit @taken, sky, (from, to) => {
-    0.0 < @excess[to] <= @excess[from] and sky.grid.center(to).dot(disc.axis) >= edge
+    0.0 < @excess[to] <= @excess[from] and sky.grid.center(to).dot(core.disc.axis) >= edge
   })
 
-  for cell in cells { @source_light[cell] = @source_light[cells[0]] }
+  for cell in cells { @source_light[cell] = core.light }
+  cells
 }
 
 // Records a patch's light, and returns true if the patch is glare, because it touches a stronger

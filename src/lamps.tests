@@ -1,4 +1,5 @@
-import ./painting { degrees_between, disc, gray, haze, is_close, paint, toward }
+import ./painting { degrees_between, disc, gray, haze, is_close, paint, toward, turned }
+import ./scenes { Backdrop, Elevation, Fixture, Scene, Shape }
 
 const orange = Rgb { red: 900.0, green: 500.0, blue: 100.0 }
 
@@ -18,7 +19,6 @@ test "a lamp's direction, size and color are found, wherever it is" {
   expect is_close(lamp.light, paint(64, at => orange * disc(at, axis, radius)).total(), 1e-9)
 }
 
-type Elevation = Int where -90 <= it <= 90
 type Radius = Int where 5 <= it <= 25
 type Offset = Int where -100 <= it <= 100
 
@@ -38,6 +38,81 @@ test "a lamp across the seam is the same lamp as one in the middle" (
   expect degrees_between(split.disc.axis, turned) < 1e-6
   expect split.disc.radius.is_near(whole.disc.radius, 1e-6)
     and is_close(split.light, whole.light, 1e-9)
+}
+
+// The fixture is painted finely and then averaged, as a camera would. Near a pole the cells are
+// slivers, and painting only their centers would leave dark gaps in a slanted tube.
+fn expect_one_whole_lamp(fixture: Fixture, backdrop: Backdrop) {
+  alone = Scene { backdrop: :black, fixtures: [fixture] }.sky(256).coarsened(64)
+  var sky = Scene { backdrop, fixtures: [] }.sky(64)
+  for cell, light in alone.light { sky.light[cell] += light }
+
+  [lamp] = find(sky) else panic("expected one lamp")
+  expect is_close(lamp.light, alone.total(), 0.01)
+  expect degrees_between(lamp.disc.axis, toward(F64(fixture.azimuth), F64(fixture.elevation))) < 3.0
+}
+
+test "a tube or an uneven lamp across the seam is one lamp, with all of its light" (
+  backdrop: Backdrop,
+  elevation: Elevation,
+  offset: Offset,
+  tilt: u8,
+) {
+  set_time_limit(120s)
+  shape = each(Shape.tube, :uneven)
+  expect_one_whole_lamp(
+    Fixture { shape, azimuth: offset / 10, elevation, radius: 10, tilt },
+    backdrop,
+  )
+}
+
+test "so is a tube that ends beside a pole" {
+  tube = Fixture { shape: :tube, azimuth: 0, elevation: -81, radius: 10, tilt: 143 }
+  expect_one_whole_lamp(tube, :textured)
+}
+
+// A turn is in 32nds, since the background is estimated on a grid of that many columns.
+type Turn = Int where 1 <= it < 32
+
+fn expect_same_lamps_when_turned(sky: Sky, turn: Turn) {
+  (here, there) = (find(sky), find(turned(sky, turn * sky.grid.columns / 32)))
+  expect here.size == there.size
+  for lamp in here {
+    axis = sphere.direction(
+      sphere.azimuth(lamp.disc.axis) + F64(turn) * pi / 16.0,
+      sphere.elevation(lamp.disc.axis),
+    )
+    [moved] = there.filter(other => {
+      degrees_between(other.disc.axis, axis) < 1e-6 and is_as_large(other, lamp)
+    }) else panic("expected one lamp of the same place and size")
+
+    // Either of two identical lamps may get the fringe that lies between them.
+    has_twin = here.count(other => is_as_large(other, lamp)) > 1
+    expect is_close(moved.light, lamp.light, if has_twin { 0.1 } else { 1e-9 })
+  }
+}
+
+fn is_as_large(a: Found, b: Found) -> Bool { a.disc.radius.is_near(b.disc.radius, 1e-9) }
+
+test "any scene has the same lamps, wherever the seam is" (scene: Scene, turn: Turn) {
+  set_time_limit(120s)
+  expect_same_lamps_when_turned(scene.sky(64), turn)
+}
+
+test "a window's panes are found alike, whichever of them the seam puts first" {
+  window = Fixture { shape: :window, azimuth: each(-8, 0, 3, 8), elevation: 0, radius: 14 }
+  sky = Scene { backdrop: :even, fixtures: [window] }.sky(128)
+  expect_same_lamps_when_turned(sky, 16)
+  expect find(sky).size == 4
+}
+
+test "a lamp's color doesn't depend on the seam, before equally bright walls" {
+  sky = paint(32, at => {
+    wall = if at.x > 0.0 { Rgb { red: 9.0 } } else { Rgb { blue: 9.0 } }
+    wall + orange * disc(at, toward(0.0, 10.0), 8.0)
+  })
+
+  expect_same_lamps_when_turned(sky, 16)
 }
 
 test "two cells that only meet at a corner, across the seam, are one lamp" {

@@ -21,6 +21,17 @@ pub fn paint(rows: Size, radiance: fn(Direction) -> Rgb) -> Sky {
   sky
 }
 
+// Returns the same sky with each row moved to the right, as if the camera had faced another way.
+pub fn turned(sky: Sky, columns: Int) -> Sky {
+  var moved = Sky.dark(sky.grid.rows)
+  width = sky.grid.columns
+  for cell, light in sky.light {
+    moved.light[cell / width * width + (cell + columns) % width] = light
+  }
+
+  moved
+}
+
 // These two are 1 on their axes, and fall to 0.
 pub fn disc(at: Direction, axis: Direction, radius: F64) -> F64 {
   if degrees_between(at, axis) <= radius { 1.0 } else { 0.0 }
