@@ -27,9 +27,9 @@ pub fn Background.of(sky: Sky) -> Background {
   // sky would stand out like a lamp.
   radiance = List.filled_by(medians.size, cell => {
     var brightest = medians[cell]
-    coarse.grid.each_neighbor(cell, neighbor => {
+    for neighbor in coarse.grid.neighborhood(cell) {
       if medians[neighbor].sum() > brightest.sum() { brightest = medians[neighbor] }
-    })
+    }
 
     brightest
   })

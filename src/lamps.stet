@@ -9,7 +9,7 @@ import parallel
 import vectors { vec3 }
 import ./background { Background }
 import ./shapes { Disc, Glow }
-import ./sky { Sky }
+import ./sky { Grid, Sky }
 import ./sphere { Direction, Rgb }
 
 // How many times brighter than the background a lamp's peak has to be, and any other cell of it.
@@ -29,6 +29,13 @@ pub data Part { cell: Int, light: Rgb }
 
 // Returns the lamps with the most light first.
 pub fn find(sky: Sky) -> List<Found> {
+  claim every lamp in result {
+    every part in lamp.parts { sky.grid.has(part.cell) }
+  }
+
+  // No cell gives its light to two lamps, or twice to one.
+  claim every cell in 0..sky.light.size { times_used(result, cell) <= 1 }
+
   background = Background.of(sky)
   min_light = min_share * sky.total().sum()
   var field = Field.of(sky, background), lamps = List<Found>()
@@ -37,8 +44,22 @@ pub fn find(sky: Sky) -> List<Found> {
   // Equal peaks, such as the panes of a clipped window, come in an order that depends on where the
   // seam is. So they all take their patches before any of them takes a fringe.
   for equal_peaks in peaks.chunks_by(peak => field.excess[peak]) {
+    invariant field.covers(sky.grid)
+    invariant every lamp in lamps {
+      every part in lamp.parts { sky.grid.has(part.cell) }
+    }
+
+    invariant field.accounts_for(lamps, [])
+
     var cores = List<Core>()
     for peak in equal_peaks {
+      invariant field.covers(sky.grid)
+      invariant every core in cores {
+        every cell in core.cells { sky.grid.has(cell) }
+      }
+
+      invariant field.accounts_for(lamps, cores)
+
       if field.is_taken(peak) { continue }
 
       cells = field.take_patch(peak, sky)
@@ -52,7 +73,14 @@ pub fn find(sky: Sky) -> List<Found> {
     }
 
     cores.sort_by(core => -core.light)
-    for core in cores {
+    for at, core in cores {
+      invariant field.covers(sky.grid)
+      invariant every lamp in lamps {
+        every part in lamp.parts { sky.grid.has(part.cell) }
+      }
+
+      invariant field.accounts_for(lamps, cores[at..])
+
       parts = parts_in(field.take_fringe(core, sky), sky, background)
       lamps.push(Found { disc: core.disc, light: light_in(parts), parts })
     }
@@ -60,6 +88,10 @@ pub fn find(sky: Sky) -> List<Found> {
 
   lamps.sort_by(lamp => -lamp.light.sum())
   lamps
+}
+
+spec fn times_used(lamps: [Found], cell: Int) -> Int {
+  lamps.sum(lamp => lamp.parts.map(part => part.cell).count_of(cell))
 }
 
 // A patch that has been accepted as a lamp, and doesn't have its fringe yet.
@@ -75,6 +107,8 @@ type Field {
 }
 
 fn Field.of(sky: Sky, background: Background) -> Field {
+  claim result.covers(sky.grid)
+
   size = sky.light.size
   excess = parallel.filled_by(size, cell => {
     (seen, behind) = (sky.radiance(cell).sum(), background.behind(sky.grid, cell).sum())
@@ -84,10 +118,25 @@ fn Field.of(sky: Sky, background: Background) -> Field {
   Field { excess, taken: List.filled(size, false), source_light: List.filled(size, 0.0) }
 }
 
+spec fn Field.covers(self, grid: Grid) -> Bool {
+  size = grid.rows * grid.columns
+  @excess.size == size and @taken.size == size and @source_light.size == size
+}
+
+// Between them, the lamps and the cores hold only cells that are taken, and none twice.
+spec fn Field.accounts_for(self, lamps: [Found], cores: [Core]) -> Bool {
+  every cell in 0..@taken.size {
+    times_used(lamps, cell) + cores.sum(core => core.cells.count_of(cell))
+      <= if @taken[cell] { 1 } else { 0 }
+  }
+}
+
 fn Field.is_taken(self, cell: Int) -> Bool { @taken[cell] }
 
 // Returns the cells that are bright enough to start a lamp, brightest first.
 fn Field.peaks(self, sky: Sky, background: Background) -> List<Int> {
+  claim every cell in result { 0 <= cell < @excess.size }
+
   var peaks = List<Int>()
   for cell, excess in @excess {
     if excess > 0.0 and excess > (peak_contrast - 1.0) * background.behind(sky.grid, cell).sum() {
@@ -102,19 +151,40 @@ fn Field.peaks(self, sky: Sky, background: Background) -> List<Int> {
 
 // Returns the cells of a peak's patch, starting with the peak.
 fn Field.take_patch(edit self, peak: Int, sky: Sky) -> List<Int> {
+  proved require @covers(sky.grid), sky.grid.has(peak), not @taken[peak]
+  claim @covers(sky.grid)
+  claim result.first() == peak and every cell in result { sky.grid.has(cell) }
+  claim adds_what_it_takes([], old @taken, result, @taken)
+
+  // A patch never stops at the seam, or anywhere else, while the next cell is free and bright.
+  claim every from in result {
+    every to in 0..@taken.size {
+      if sky.grid.touches(from, to)
+          and not (old @taken)[to]
+          and @excess[to] >= 0.1 * @excess[peak] {
+        result.has(to)
+      }
+    }
+  }
+
   floor = edge_of_peak * @excess[peak]
   var cells: List<Int> = [peak]
   @taken[peak] = true
-  flood(edit cells, edit @taken, sky, (_, to) => @excess[to] >= floor)
+  flood(edit cells, edit @taken, sky.grid, (_, to) => @excess[to] >= floor)
   cells
 }
 
 // Returns a lamp's cells with its soft or partly covered edge. It only goes downhill, to stay out
 // of other lamps.
 fn Field.take_fringe(edit self, core: Core, sky: Sky) -> List<Int> {
+  proved require @covers(sky.grid), every cell in core.cells { sky.grid.has(cell) }
+  claim @covers(sky.grid)
+  claim every cell in result { sky.grid.has(cell) }
+  claim adds_what_it_takes(core.cells, old @taken, result, @taken)
+
   edge = (fringe_reach * (core.disc.radius + pi / F64(sky.grid.rows))).cos()
   var cells = copy core.cells
-  flood(edit cells, edit @taken, sky, (from, to) => {
+  flood(edit cells, edit @taken, sky.grid, (from, to) => {
     0.0 < @excess[to] <= @excess[from] and sky.grid.center(to).dot(core.disc.axis) >= edge
   })
 
@@ -125,11 +195,14 @@ fn Field.take_fringe(edit self, core: Core, sky: Sky) -> List<Int> {
 // Records a patch's light, and returns true if the patch is glare, because it touches a stronger
 // source.
 fn Field.mark(edit self, cells: [Int], light: F64, sky: Sky) -> Bool {
+  proved require @covers(sky.grid), every cell in cells { sky.grid.has(cell) }
+  claim @covers(sky.grid)
+
   var strongest = light
   for cell in cells {
-    sky.grid.each_neighbor(cell, neighbor => {
+    for neighbor in sky.grid.neighborhood(cell) {
       strongest = max(strongest, @source_light[neighbor])
-    })
+    }
   }
 
   for cell in cells { @source_light[cell] = strongest }
@@ -137,22 +210,73 @@ fn Field.mark(edit self, cells: [Int], light: F64, sky: Sky) -> Bool {
 }
 
 // Takes every free cell that can be reached from the listed ones, and adds it to them.
-fn flood(edit cells: List<Int>, edit taken: [Bool], sky: Sky, can_step: fn(Int, Int) -> Bool) {
+inline fn flood(
+  edit cells: List<Int>,
+  edit taken: [Bool],
+  grid: Grid,
+  can_step: pure fn(Int, Int) -> Bool,
+) {
+  proved require taken.size == grid.rows * grid.columns, every cell in cells { grid.has(cell) }
+  claim every cell in cells { grid.has(cell) }
+  claim (old cells).is_prefix_of(cells)
+  claim adds_what_it_takes(old cells, old taken, cells, taken)
+  claim every from in cells {
+    every to in 0..taken.size {
+      if grid.touches(from, to) and can_step(from, to) { taken[to] }
+    }
+  }
+
   var next = 0
   while next < cells.size {
+    invariant every cell in cells { grid.has(cell) }
+    invariant (old cells).is_prefix_of(cells)
+    invariant adds_what_it_takes(old cells, old taken, cells, taken)
+    invariant next <= cells.size
+    invariant every i in 0..next {
+      every to in 0..taken.size {
+        if grid.touches(cells[i], to) and can_step(cells[i], to) { taken[to] }
+      }
+    }
+
     from = cells[next]
-    sky.grid.each_neighbor(from, to => {
+    around = grid.neighborhood(from)
+    for at, to in around {
+      invariant every cell in cells { grid.has(cell) }
+      invariant (old cells).is_prefix_of(cells)
+      invariant adds_what_it_takes(old cells, old taken, cells, taken)
+      invariant next < cells.size and cells[next] == from
+      invariant every i in 0..next {
+        every other in 0..taken.size {
+          if grid.touches(cells[i], other) and can_step(cells[i], other) { taken[other] }
+        }
+      }
+
+      invariant every i in 0..at {
+        if can_step(from, around[i]) { taken[around[i]] }
+      }
+
       if not taken[to] and can_step(from, to) {
         taken[to] = true
         cells.push(to)
       }
-    })
+    }
 
     next += 1
   }
 }
 
+// Each cell that became taken was added once, no other was added, and none was freed.
+spec fn adds_what_it_takes(had: [Int], was_taken: [Bool], cells: [Int], taken: [Bool]) -> Bool {
+  taken.size == was_taken.size and every cell in 0..taken.size {
+    (taken[cell] or not was_taken[cell])
+      and cells.count_of(cell)
+        == had.count_of(cell) + if taken[cell] and not was_taken[cell] { 1 } else { 0 }
+  }
+}
+
 fn parts_in(cells: [Int], sky: Sky, background: Background) -> List<Part> {
+  claim result.map(part => part.cell) == cells
+
   cells.map(cell => {
     behind = background.behind(sky.grid, cell) * sky.grid.area(cell)
     Part { cell, light: sky.light[cell].excess_over(behind) }

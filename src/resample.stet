@@ -1,12 +1,10 @@
 // Turns a picture of any size into a Sky, without gaining or losing light: each pixel's light is
 // shared among the cells that it overlaps, by solid angle.
-import ./sky { Sky, band_area }
+import ./sky { Rows, Sky, band_area, max_rows }
 import ./sphere { Rgb }
 
-// The coarsest sky is the one that the glow is fitted on. The finest has cells of 0.35 degrees,
-// which is smaller than the sun.
+// The coarsest sky is the one that the glow is fitted on.
 const min_rows = 32
-const max_rows = 512
 
 // Running sums for each column of a picture, with a list for each color so that loops vectorize.
 pub data ColumnSums { red: List<F64>, green: List<F64>, blue: List<F64> }
@@ -53,7 +51,7 @@ pub fn to_sky<E>(
 }
 
 // The width plays no part, since each row of the sky reads at least one whole row of the picture.
-fn rows_for(height: Int) -> Size {
+fn rows_for(height: Int) -> Rows {
   var rows = min_rows
   while rows < max_rows and rows < height { rows *= 2 }
   rows

@@ -3,19 +3,24 @@ import math { pi, tau }
 import vectors { vec3 }
 import ./sphere { Direction, Rgb }
 
+// The finest grid has cells of 0.35 degrees, which is smaller than the sun.
+pub const max_rows = 512
+
+pub type Rows = Int where 1 <= it <= max_rows
+
 // The cells are numbered row by row from the top left, and a row has twice as many as a column.
 // Their geometry is kept in tables, since the loops over them are too hot for sines.
 pub type Grid {
-  pub readonly rows: Size,
+  pub readonly rows: Rows,
   pub readonly columns: Size,
   row_facts: List<RowFacts>,
   horizon: List<Direction>,  // the level direction of each column
-}
+} where columns == 2 * rows, row_facts.size == rows, horizon.size == columns
 
 data RowFacts { sine: F64, cosine: F64, cell_area: F64 }
 
-pub fn Grid.new(rows: Size) -> Grid {
-  require rows > 0
+pub fn Grid.new(rows: Rows) -> Grid {
+  claim result.rows == rows
 
   columns = 2 * rows
   row_facts = List.filled_by(rows, row => {
@@ -61,22 +66,55 @@ pub fn Grid.coarse_cell(self, cell: Int, coarse: Grid) -> Int {
   row * coarse.columns + column
 }
 
-// Visits the cells around one. The first and last columns are neighbors, so nothing that's built on
-// this can tell where the picture's seam is.
-pub fn Grid.each_neighbor(self, cell: Int, visit: fn(Int)) {
-  (row, column) = (cell / @columns, cell % @columns)
-  for near_row in max(row - 1, 0)..min(row + 2, @rows) {
-    for step in -1..=1 {
-      neighbor = near_row * @columns + (column + step).floor_mod(@columns)
-      if neighbor != cell { visit(neighbor) }
-    }
+// Returns a cell and the cells around it. The first and last columns are neighbors, so nothing
+// that's built on this can tell where the picture's seam is. At a pole, some are listed twice.
+pub fn Grid.neighborhood(self, cell: Int) -> [Int; 9] {
+  proved require @has(cell)
+  claim every other in result { @has(other) and @touches(cell, other) }
+  claim every other in 0..@rows * @columns {
+    if @touches(cell, other) { result.has(other) }
   }
+
+  (row, column) = (cell / @columns, cell % @columns)
+  (above, level, below) =
+    (max(row - 1, 0) * @columns, row * @columns, min(row + 1, @rows - 1) * @columns)
+  left = if column == 0 { @columns - 1 } else { column - 1 }
+  right = if column == @columns - 1 { 0 } else { column + 1 }
+  [
+    above + left,
+    above + column,
+    above + right,
+    level + left,
+    level + column,
+    level + right,
+    below + left,
+    below + column,
+    below + right,
+  ]
+}
+
+pub spec fn Grid.has(self, cell: Int) -> Bool { 0 <= cell < @rows * @columns }
+
+// Whether two cells share at least a corner, once the picture's left and right edges are joined.
+pub spec fn Grid.touches(self, a: Int, b: Int) -> Bool {
+  rows_apart = (a / @columns - b / @columns).abs()
+  columns_apart = (a % @columns - b % @columns).abs()
+  rows_apart <= 1 and (columns_apart <= 1 or columns_apart == @columns - 1)
+}
+
+// A row's first cell and the last cell of the same or the next row are each other's neighbors.
+pub proof fn seam_is_joined(grid: Grid, row: Int, other_row: Int) {
+  require 0 <= row < grid.rows, 0 <= other_row < grid.rows, -1 <= row - other_row <= 1
+
+  spec first = row * grid.columns
+  spec last = other_row * grid.columns + grid.columns - 1
+  claim grid.neighborhood(first).has(last) and grid.neighborhood(last).has(first)
 }
 
 // A cell holds light, which is radiance times solid angle, so that cells can simply be added.
-pub data Sky { grid: Grid, light: List<Rgb> }
+pub data Sky { grid: Grid, light: List<Rgb> } where light.size == grid.rows * grid.columns
 
-pub fn Sky.dark(rows: Size) -> Sky {
+pub fn Sky.dark(rows: Rows) -> Sky {
   grid = Grid(rows)
   light = List.filled(grid.cell_count(), Rgb {})
   Sky { grid, light }
@@ -96,8 +134,8 @@ pub fn Sky.total(self) -> Rgb {
   total
 }
 
-pub fn Sky.coarsened(self, rows: Size) -> Sky {
-  require rows > 0, @grid.rows % rows == 0
+pub fn Sky.coarsened(self, rows: Rows) -> Sky {
+  require @grid.rows % rows == 0
 
   var coarse = Sky.dark(rows)
   step = @grid.rows / rows

@@ -12,9 +12,7 @@ test "the first cell is at the top left" {
 }
 
 fn neighbors(cell: Int) -> List<Int> {
-  var found = List<Int>()
-  Grid(4).each_neighbor(cell, neighbor => found.push(neighbor))
-  found.sorted()
+  Set.of(Grid(4).neighborhood(cell)).keys().filter(other => other != cell).sorted()
 }
 
 test "neighbors reach across the seam" {
