@@ -29,6 +29,7 @@ pub data Reduction { preset: Preset, misplaced: F64 }
 
 pub fn reduce(sky: Sky, budget: Budget) -> Reduction {
   claim result.preset.totals == Totals.of(sky.total())
+  claim result.preset.totals.measures(sky.total())
   claim preset_file.encode(result.preset).size <= budget
 
   totals = Totals.of(sky.total())

@@ -1,6 +1,7 @@
 // The light that arrives from all around, on a latitude-longitude grid.
 import math { pi, tau }
 import vectors { vec3 }
+import ./adding { Scale }
 import ./sphere { Direction, Rgb }
 
 // The finest grid has cells of 0.35 degrees, which is smaller than the sun.
@@ -124,10 +125,24 @@ pub fn Sky.radiance(self, cell: Int) -> Rgb { @light[cell] / @grid.area(cell) }
 
 // Adds each row by itself first, which keeps the rounding far below a unit of light.
 pub fn Sky.total(self) -> Rgb {
+  claim every scale: Scale { scale.agrees(result, @light, 2 * @light.size + @grid.rows) }
+
   var total = Rgb {}
-  for row in @light.chunks(@grid.columns) {
-    var row_total = Rgb {}
-    for light in row { row_total += light }
+  for row in 0..@grid.rows {
+    invariant every scale: Scale {
+      scale.agrees(total, @light[..row * @grid.columns], 2 * row * @grid.columns + row)
+    }
+
+    (start, end) = (row * @grid.columns, (row + 1) * @grid.columns)
+    row_total = adding.total(@light[start..end])
+    proof adding.sums_join(
+      total,
+      row_total,
+      @light[..end],
+      start,
+      2 * start + row,
+      2 * @grid.columns,
+    )
     total += row_total
   }
 

@@ -11,6 +11,10 @@ test "a total just under a power of ten rounds up to it" {
     == Totals { exponent: -9, units: [1_000_000_000, 0, 0] }
 }
 
+test "every unit is its power of ten" {
+  for exponent in -128..=127 { expect "1e{exponent}".to_float() == unit_size(i8(exponent)) }
+}
+
 test "shares, worked by hand" {
   expect apportion(10, [1, 1, 1]) == [3, 3, 4]
   expect apportion(1, [5, 5, 0]) == [0, 1, 0]
