@@ -3,6 +3,7 @@
 // A source doesn't store its light, but a weight for each color. Its light is that share of the
 // total, so however coarsely the weights are rounded, the sources add up to the totals.
 import math { pi, tau }
+import ./adding
 import ./shapes { Disc, Glow }
 import ./sky
 import ./sphere { Channel, Direction, Rgb }
@@ -58,8 +59,19 @@ pub fn Lobe.glow(self) -> Glow {
   Glow { axis: axis_of(@azimuth, @depth, 256), sharpness: (F64(@focus) / 32.0).powi(2) }
 }
 
+// Whether fitted sources hold the totals to within a unit, before any scaling.
+fn add_up_to(totals: Totals, discs: [(Disc, Rgb)], glows: [(Glow, Rgb)]) -> Bool {
+  lights = discs.map(((_, light)) => light) + glows.map(((_, light)) => light)
+  in_units = adding.total(lights) / units.unit_size(totals.exponent)
+  every channel in 0..3 {
+    in_units.channel(channel).is_near(F64(totals.units[channel]), 1.0)
+  }
+}
+
 // Rounds fitted sources, each with its light, to a preset.
 pub fn Preset.of(totals: Totals, discs: [(Disc, Rgb)], glows: [(Glow, Rgb)]) -> Preset {
+  // Scaling the shares to the totals would hide light that the fitting lost or counted twice.
+  require add_up_to(totals, discs, glows)
   claim result.totals == totals
   claim result.lamps.size == discs.size and result.lobes.size == glows.size
 

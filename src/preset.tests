@@ -31,3 +31,14 @@ test "each source gets its own light back" {
     }
   }
 }
+
+test "sources that lose light, or count it twice, don't add up" {
+  axis = sphere.direction(0.0, 0.0)
+  (disc, glow) = (Disc { axis, radius: 0.1 }, Glow { axis, sharpness: 1.0 })
+  (sun, haze) = (Rgb { red: 6.0, green: 3.0 }, Rgb { red: 1.0, green: 1.0, blue: 0.5 })
+  totals = Totals.of(sun + haze)
+  expect add_up_to(totals, [(disc, sun)], [(glow, haze)])
+
+  error = each(sun, Rgb { red: 2e-8 }, Rgb { green: -2e-8 }, Rgb { blue: F64.nan() })
+  expect not add_up_to(totals, [(disc, sun)], [(glow, haze + error)])
+}

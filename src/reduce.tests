@@ -1,5 +1,6 @@
 import math
-import ./painting { degrees_between, disc, gray, haze, paint, toward }
+import ./painting { degrees_between, disc, gray, haze, is_close, paint, toward }
+import ./scenes { Scene }
 import ./sphere { Rgb }
 
 test "the ways to spend a budget" {
@@ -43,6 +44,48 @@ test "a lamp in the dark needs no lobes, and a black picture needs nothing" {
   ).preset
   expect (lone.lamps.size, lone.lobes.size) == (1, 0)
   expect preset_file.encode(reduce(Sky.dark(32), 256).preset).size == header_size
+}
+
+test "in every direction, the lamps and what's left for the glow add up to the sky" (
+  scene: Scene,
+  count: u8,
+) {
+  set_time_limit(120s)
+  sky = scene.sky(64)
+  found = lamps.find(sky)
+  kept = found[..found.size - Int(count) % (found.size + 1)]
+  var from_lamps = Sky.dark(64)
+  for lamp in kept {
+    var own = Rgb {}
+    for part in lamp.parts {
+      from_lamps.light[part.cell] += part.light
+      own += part.light
+    }
+
+    expect is_close(lamp.light, own, 1e-12)
+  }
+
+  for cell, light in sky.light { expect from_lamps.light[cell].excess_over(light) == Rgb {} }
+  coarse = sky.coarsened(coarse_rows)
+  rest = without(kept, sky.grid, coarse)
+  for cell, light in from_lamps.coarsened(coarse_rows).light {
+    expect is_close(light + rest.light[cell], coarse.light[cell], 1e-11)
+  }
+}
+
+test "a decoded lamp has its own light, and the glow has only the rest" {
+  lamp = paint(64, at => Rgb { red: 90.0, green: 40.0 } * disc(at, toward(0.0, 20.0), 10.0))
+  walls = paint(64, _ => Rgb { red: 1.0, green: 2.0, blue: 3.0 })
+  var sky = copy walls
+  for cell, light in lamp.light { sky.light[cell] += light }
+
+  preset = preset_file.decode(preset_file.encode(reduce(sky, each(39, 256)).preset))
+  unit = 10.0.powi(preset.totals.exponent)
+  for channel in 0..3 {
+    [from_lamp, from_glow] = preset.amounts(channel) else panic("expected a lamp and a lobe")
+    expect (F64(from_lamp) * unit).is_near(lamp.total().channel(channel), 1e-3)
+    expect (F64(from_glow) * unit).is_near(walls.total().channel(channel), 1e-3)
+  }
 }
 
 type SmallBudget = Int where min_budget <= it <= 50
