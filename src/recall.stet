@@ -3,7 +3,7 @@ import math { pi, tau }
 import parallel
 import ./preset { Preset }
 import ./shapes { Disc, Glow }
-import ./sky { Grid, Sky }
+import ./sky { Grid, Rows, Sky }
 import ./sphere { Rgb }
 import ./units
 
@@ -12,7 +12,12 @@ const min_slices = 32
 const slices_per_row = 4
 
 // Each source is scaled by what it comes to on this grid, so any grid gets all of its light.
-pub fn draw(preset: Preset, rows: Size) -> Sky {
+pub fn draw(preset: Preset, rows: Rows) -> Sky {
+  claim result.grid.rows == rows
+
+  // No direction gets negative light, from any preset.
+  claim none_negative(result.light)
+
   var sky = Sky.dark(rows)
   lights = source_lights(preset)
   for i, lamp in preset.lamps { add_disc(edit sky, lamp.disc(), lights[i]) }
@@ -23,7 +28,13 @@ pub fn draw(preset: Preset, rows: Size) -> Sky {
   sky
 }
 
+spec fn none_negative(lights: [Rgb]) -> Bool {
+  every light in lights { not light.has_negative() }
+}
+
 fn source_lights(preset: Preset) -> List<Rgb> {
+  claim result.size == preset.lamps.size + preset.lobes.size and none_negative(result)
+
   (red, green, blue) = (preset.amounts(0), preset.amounts(1), preset.amounts(2))
   unit = units.unit_size(preset.totals.exponent)
   List.filled_by(
@@ -33,23 +44,49 @@ fn source_lights(preset: Preset) -> List<Rgb> {
 }
 
 fn add_glow(edit sky: Sky, glow: Glow, light: Rgb) {
+  proved require none_negative(sky.light), not light.has_negative()
+  claim none_negative(sky.light)
+
   footprint = parallel.filled_by(
     sky.light.size,
     cell => glow.falloff(sky.grid.center(cell)) * sky.grid.area(cell),
   )
-  scaled = light / math.sum(footprint)
+  scaled = spread(light, footprint)
   for cell, part in footprint { sky.light[cell] += scaled * part }
 }
 
 fn add_disc(edit sky: Sky, disc: Disc, light: Rgb) {
+  proved require none_negative(sky.light), not light.has_negative()
+  claim none_negative(sky.light)
+
   footprint = disc_footprint(disc, sky.grid)
-  scaled = light / math.sum_of(footprint, ((_, area)) => area)
+  scaled = spread(light, footprint.map(((_, area)) => area))
   for (cell, area) in footprint { sky.light[cell] += scaled * area }
+}
+
+// Returns the light for each unit of a footprint. A proof can't follow `math.sum`, so this adds the
+// parts itself, in blocks to keep the rounding small.
+fn spread(light: Rgb, footprint: [F64]) -> Rgb {
+  proved require not light.has_negative(), every part in footprint { not (part < 0.0) }
+  claim not result.has_negative()
+
+  var whole = 0.0
+  for block in footprint.chunks(256) {
+    invariant not (whole < 0.0) and not (1.0 / whole < 0.0)  // Dividing by -0 would flip the sign.
+
+    var in_block = 0.0
+    for part in block { in_block += part }
+    whole += in_block
+  }
+
+  light / whole
 }
 
 // Returns pieces of a disc, each with its cell and its solid angle. Testing the cells' centers
 // would miss a disc that's smaller than a cell.
 fn disc_footprint(disc: Disc, grid: Grid) -> List<(Int, F64)> {
+  claim every piece in result { not (piece.1 < 0.0) }
+
   middle = sphere.elevation(disc.axis)
   top = sky.depth_at(min(middle + disc.radius, pi / 2.0))
   bottom = sky.depth_at(max(middle - disc.radius, -pi / 2.0))
@@ -67,7 +104,7 @@ fn disc_footprint(disc: Disc, grid: Grid) -> List<(Int, F64)> {
     reach = half_width(disc.radius, middle, sky.elevation_at(depth)) * columns_per_radian
     (left, right) = (center - reach, center + reach)
     for column in floor(left)..=floor(right) {
-      covered = min(right, F64(column + 1)) - max(left, F64(column))
+      covered = max(min(right, F64(column + 1)) - max(left, F64(column)), 0.0)
       pieces.push((row * grid.columns + column.floor_mod(grid.columns), covered * column_area))
     }
   }

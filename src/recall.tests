@@ -13,17 +13,51 @@ fn expect_all_light_and_none_negative(preset: Preset, rows: Size) {
   }
 }
 
-type Rows = Int where 1 <= it <= 12
+// The command draws on at most 128 rows.
+type DrawnRows = Int where 1 <= it <= 128
 
 test "any preset is drawn with all of its light, and none negative" (
   totals: Totals,
   lamps: List<Lamp>,
   lobes: List<Lobe>,
-  rows: Rows,
+  rows: DrawnRows,
 ) {
+  set_time_limit(120s)
   even = Lobe { azimuth: 0, depth: 0, focus: 0, tint: white }
-  preset = Preset { totals, lamps: copy lamps.first_items(4), lobes: lobes.first_items(4) + [even] }
+  preset = Preset {
+    totals,
+    lamps: copy lamps.first_items(255),
+    lobes: lobes.first_items(254) + [even],
+  }
+
   expect_all_light_and_none_negative(preset, rows)
+}
+
+test "so is a preset with as many sources as it can hold, of every size" {
+  lamps = List.filled_by(255, i => {
+    tint = Tint { red: u16(257 * i), green: 1, blue: u16.wrap(40_503 * i) }
+    Lamp { azimuth: u16.wrap(40_503 * i), depth: u16.wrap(27_146 * i), size: u16(i * i), tint }
+  })
+
+  lobes = List.filled_by(255, i => {
+    Lobe {
+      azimuth: u8.wrap(157 * i),
+      depth: u8.wrap(107 * i),
+      focus: u8(i + 1),
+      tint: lamps[i].tint,
+    }
+  })
+
+  totals = Totals { exponent: -7, units: [1_000_000_000, 700, 12_345_678] }
+  expect_all_light_and_none_negative(Preset { totals, lamps, lobes }, each(1, 32, 128))
+}
+
+// With no lobe to add to it, a lamp's own light shows in each cell.
+test "so is any lamp by itself, on any grid" (azimuth: u16, depth: u16, size: u16, rows: Rows) {
+  set_time_limit(120s)
+  totals = Totals { exponent: 0, units: [1_000_000_000, 1, 0] }
+  lamp = Lamp { azimuth, depth, size, tint: white }
+  expect_all_light_and_none_negative(Preset { totals, lamps: [lamp], lobes: [] }, rows)
 }
 
 test "so are the smallest and largest lamps, at the poles and the seam" {

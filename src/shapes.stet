@@ -28,6 +28,8 @@ pub inline fn Glow.falloff(self, toward: Direction) -> F64 {
 // This is the hottest code in the program, so it's written to vectorize, as (e ^ (x / 256)) ^ 256.
 // It's meant for x from -128 to 0. Ending on a square means that it's never negative.
 inline fn exp_of_negative(x: F64) -> F64 {
+  claim not (result < 0.0)
+
   t = x * (1.0 / 256.0)
   var power =
     1.0 + t * (1.0 + t * (1.0 / 2.0 + t * (1.0 / 6.0 + t * (1.0 / 24.0 + t * (1.0 / 120.0)))))

@@ -17,6 +17,7 @@ pub type Grid {
   row_facts: List<RowFacts>,
   horizon: List<Direction>,  // the level direction of each column
 } where columns == 2 * rows, row_facts.size == rows, horizon.size == columns
+  claim every row in @row_facts { not (row.cell_area < 0.0) }
 
 data RowFacts { sine: F64, cosine: F64, cell_area: F64 }
 
@@ -43,10 +44,12 @@ pub fn elevation_at(depth: F64) -> F64 { pi * (0.5 - depth) }
 
 pub fn depth_at(elevation: F64) -> F64 { 0.5 - elevation / pi }
 
-// Returns the solid angle between two depths. This is tau times a difference of cosines, written as
-// a product so that a thin band at a pole keeps its digits.
+// Returns the solid angle between two depths, in either order. This is tau times a difference of
+// cosines, written as a product so that a thin band at a pole keeps its digits.
 pub fn band_area(top: F64, bottom: F64) -> F64 {
-  2.0 * tau * (pi * (top + bottom) / 2.0).sin() * (pi * (bottom - top) / 2.0).sin()
+  claim not (result < 0.0)
+
+  (2.0 * tau * (pi * (top + bottom) / 2.0).sin() * (pi * (bottom - top) / 2.0).sin()).abs()
 }
 
 pub fn Grid.cell_count(self) -> Size { @rows * @columns }

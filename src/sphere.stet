@@ -36,6 +36,8 @@ pub fn Rgb.sum(self) -> F64 { @red + @green + @blue }
 
 pub fn Rgb.largest(self) -> F64 { max(@red, max(@green, @blue)) }
 
+pub spec fn Rgb.has_negative(self) -> Bool { @red < 0.0 or @green < 0.0 or @blue < 0.0 }
+
 // Returns how far each color is above the other's, or zero where it's below.
 pub fn Rgb.excess_over(self, other: Rgb) -> Rgb {
   Rgb {

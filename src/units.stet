@@ -50,7 +50,11 @@ fn exponent_for(light: F64) -> i8 {
   panic("no picture has a value above 2 ^ 128 or below 2 ^ -149")
 }
 
-pub fn unit_size(exponent: i8) -> F64 { F64.from_decimal(1, exponent) }
+pub fn unit_size(exponent: i8) -> F64 {
+  claim result > 0.0
+
+  F64.from_decimal(1, exponent)
+}
 
 fn rounded(units: F64) -> u32 {
   claim is_nearest(result, units)
