@@ -3,6 +3,8 @@ import ./preset { Preset }
 import ./sphere { Direction }
 
 pub fn text(preset: Preset) -> Text {
+  claim never panics
+
   amounts = [preset.amounts(0), preset.amounts(1), preset.amounts(2)]
   var out =
     line("source", ["azimuth", "elevation", "radius", "sharpness"], ["red", "green", "blue"])

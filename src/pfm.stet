@@ -23,6 +23,9 @@ Damaged is Shown {
 pub fn has_signature(file: [u8]) -> Bool { file.starts_with("PF") or file.starts_with("Pf") }
 
 pub fn read(file: [u8]) -> Sky fails Damaged {
+  claim never panics
+  claim if succeeds { result.grid.rows % 32 == 0 }
+
   header = read_header(file)
   resample.to_sky(header.width, header.height, (y, weight, edit sums) => {
     add_row(header, y, weight, edit sums)
@@ -84,6 +87,10 @@ fn parse_length(digits: [u8]) -> Length fails Damaged {
 }
 
 fn add_row(header: Header, y: Int, weight: F64, edit sums: ColumnSums) fails Damaged {
+  require 0 <= y < header.height, sums.red.size == header.width
+  require header.pixels.size == header.width * header.height * header.pixel_size
+  claim never panics
+
   row_size = header.width * header.pixel_size
   start = (header.height - 1 - y) * row_size
   row = header.pixels[start..start + row_size]

@@ -33,6 +33,9 @@ Damaged is Shown {
 pub fn has_signature(file: [u8]) -> Bool { file.starts_with("#?") }
 
 pub fn read(file: [u8]) -> Sky fails Damaged {
+  claim never panics
+  claim if succeeds { result.grid.rows % 32 == 0 }
+
   header = read_header(file)
   rows = split_rows(header)
   resample.to_sky(header.width, header.height, (row, weight, edit sums) => {
@@ -69,6 +72,7 @@ fn parse_length(digits: [u8]) -> Length fails Damaged {
 // file has all the pixels that its header promises, before any memory is set aside for them.
 fn split_rows(header: Header) -> List<[u8]> fails Damaged {
   claim never panics
+  claim if succeeds { result.size == header.height }
 
   var rows = List<[u8]>(), rest = header.pixels
   for _ in 0..header.height {

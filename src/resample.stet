@@ -20,17 +20,19 @@ pub fn ColumnSums.new(width: Size) -> ColumnSums {
 
 // `add_row(row, weight, sums)` has to add a row's pixels, times the weight, to the sums. Row 0 is
 // the top one. The rows are read on all cores, and the picture is never unpacked as a whole.
-pub fn to_sky<E>(
+pub inline fn to_sky<E>(
   width: Int,
   height: Int,
   add_row: pure fn(Int, F64, edit ColumnSums) fails E,
 ) -> Sky fails E {
   require width > 0, height > 0
+  claim if succeeds { result.grid.rows % min_rows == 0 }
 
   rows = rows_for(height)
   columns = 2 * rows
   var sky = Sky.dark(rows)
   sky.light.parallel_chunks(columns, (first, edit cells) => {
+    prove cells.size == columns and first / columns < rows  // Each chunk is one row of the sky.
     var sums = ColumnSums(width)
     span = F64(rows * height)
     each_overlap(first / columns, rows, height, (row, from, to) => {
@@ -52,6 +54,8 @@ pub fn to_sky<E>(
 
 // The width plays no part, since each row of the sky reads at least one whole row of the picture.
 fn rows_for(height: Int) -> Rows {
+  claim result % min_rows == 0
+
   var rows = min_rows
   while rows < max_rows and rows < height { rows *= 2 }
   rows
@@ -62,7 +66,15 @@ fn rows_for(height: Int) -> Rows {
 inline fn each_overlap<E>(cell: Int, cells: Int, pixels: Int, visit: fn(Int, Int, Int) fails E)
     fails E {
   (start, end) = (cell * pixels, (cell + 1) * pixels)
+  proof ends_on_the_line(cell, cells, pixels)
   for pixel in start / cells..end.ceil_div(cells) {
     visit(pixel, max(start, pixel * cells), min(end, (pixel + 1) * cells))
+  }
+}
+
+proof fn ends_on_the_line(cell: Int, cells: Int, pixels: Int) {
+  spec end = (cell + 1) * pixels
+  claim if 0 <= cell < cells and pixels > 0 {
+    cell * pixels >= 0 and end <= cells * pixels and end.ceil_div(cells) <= pixels
   }
 }
