@@ -10,8 +10,12 @@ const rows = 16
 const reach = pi / 3.0
 
 pub type Background { grid: Grid, radiance: List<Rgb> }
+  where radiance.size == grid.rows * grid.columns
 
 pub fn Background.of(sky: Sky) -> Background {
+  require sky.grid.rows % rows == 0
+  claim never panics
+
   coarse = sky.coarsened(rows)
 
   // Equally bright cells go by their color, since their own order depends on where the seam is.
@@ -39,18 +43,26 @@ pub fn Background.of(sky: Sky) -> Background {
 
 // Returns the radiance behind one cell of a finer grid.
 pub fn Background.behind(self, grid: Grid, cell: Int) -> Rgb {
+  proved require grid.has(cell)
+  claim never panics
+
   @radiance[grid.coarse_cell(cell, @grid)]
 }
 
 // Cells count by their area, so that the many small ones at a pole don't outvote the rest.
 fn median_around(middle: Int, sky: Sky, by_brightness: [Int]) -> Rgb {
+  proved require sky.grid.has(middle), every cell in by_brightness { sky.grid.has(cell) }
+  claim never panics
+
   (axis, edge) = (sky.grid.center(middle), reach.cos())
   nearby = by_brightness.filter(cell => sky.grid.center(cell).dot(axis) > edge)
   var area_left = math.sum_of(nearby, cell => sky.grid.area(cell)) / 2.0
+  var median = middle
   for cell in nearby {
+    median = cell
     area_left -= sky.grid.area(cell)
-    if area_left <= 0.0 { return sky.radiance(cell) }
+    if area_left <= 0.0 { break }
   }
 
-  panic("half of the area is reached before all of it")
+  sky.radiance(median)
 }

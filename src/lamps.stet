@@ -29,6 +29,8 @@ pub data Part { cell: Int, light: Rgb }
 
 // Returns the lamps with the most light first.
 pub fn find(sky: Sky) -> List<Found> {
+  require sky.grid.rows % 16 == 0
+  claim never panics
   claim every lamp in result {
     every part in lamp.parts { sky.grid.has(part.cell) }
   }
@@ -135,7 +137,9 @@ fn Field.is_taken(self, cell: Int) -> Bool { @taken[cell] }
 
 // Returns the cells that are bright enough to start a lamp, brightest first.
 fn Field.peaks(self, sky: Sky, background: Background) -> List<Int> {
-  claim every cell in result { 0 <= cell < @excess.size }
+  proved require @covers(sky.grid)
+  claim never panics
+  claim every cell in result { sky.grid.has(cell) }
 
   var peaks = List<Int>()
   for cell, excess in @excess {
@@ -275,6 +279,8 @@ spec fn adds_what_it_takes(had: [Int], was_taken: [Bool], cells: [Int], taken: [
 }
 
 fn parts_in(cells: [Int], sky: Sky, background: Background) -> List<Part> {
+  proved require every cell in cells { sky.grid.has(cell) }
+  claim never panics
   claim result.map(part => part.cell) == cells
 
   cells.map(cell => {
@@ -291,6 +297,9 @@ fn light_in(parts: [Part]) -> Rgb {
 
 // Returns none if the patch is too wide to be a lamp, or if a lobe would match it better.
 fn fit_disc(parts: [Part], sky: Sky) -> Disc? {
+  proved require parts.size > 0, every part in parts { sky.grid.has(part.cell) }
+  claim never panics
+
   light = light_in(parts).sum()
   var mean = vec3(0.0, 0.0, 0.0)
   for part in parts {

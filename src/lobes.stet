@@ -24,7 +24,8 @@ table SeedSize | rows: Size | sharpness: F64 {
 
 // Returns each lobe with its light. There are none only if the sky is black.
 pub fn fit(sky: Sky, max_lobes: Int) -> List<(Glow, Rgb)> {
-  require max_lobes > 0
+  require max_lobes > 0, sky.grid.rows % 8 == 0
+  claim never panics
   claim result.size <= max_lobes
 
   total = sky.total()
@@ -36,6 +37,8 @@ pub fn fit(sky: Sky, max_lobes: Int) -> List<(Glow, Rgb)> {
   var best = settle([(even, total)], sky, cells, edit drawing)
   var narrow_seeds = Seeds(:narrow), broad_seeds = Seeds(:broad)
   while best.lobes.size < max_lobes and best.shortfall() >= good_enough * total.sum() {
+    invariant drawing.fits(cells) and best.missing.grid.rows == sky.grid.rows
+
     narrow = settle(best.lobes + [narrow_seeds.next(best.missing, total)], sky, cells, edit drawing)
     broad = settle(best.lobes + [broad_seeds.next(best.missing, total)], sky, cells, edit drawing)
     best = if narrow.shortfall() < broad.shortfall() { narrow } else { broad }
@@ -49,7 +52,10 @@ pub fn fit(sky: Sky, max_lobes: Int) -> List<(Glow, Rgb)> {
 data Attempt { lobes: List<(Glow, Rgb)>, missing: Sky }
 
 fn settle(take lobes: List<(Glow, Rgb)>, sky: Sky, cells: Cells, edit drawing: Drawing) -> Attempt {
-  claim result.lobes.size == old lobes.size
+  proved require drawing.fits(cells), sky.light.size == cells.area.size
+  claim never panics
+  claim drawing.fits(cells)
+  claim result.lobes.size == old lobes.size and result.missing.grid.rows == sky.grid.rows
 
   for _ in 0..rounds_for_each_lobe { refine(edit lobes, cells, edit drawing) }
   drawing.draw(lobes, cells)
@@ -62,13 +68,16 @@ fn Attempt.shortfall(self) -> F64 { @missing.total().sum() }
 
 // A cell's appeal halves each time that it's tried. Otherwise a detail that's too sharp for any
 // lobe would draw all the rest of them.
-data Seeds { size: SeedSize, appeal: List<F64> }
+data Seeds { size: SeedSize, appeal: List<F64> } where appeal.size == 2 * size.rows * size.rows
 
 fn Seeds.new(size: SeedSize) -> Seeds {
   Seeds { size, appeal: List.filled(2 * size.rows * size.rows, 1.0) }
 }
 
 fn Seeds.next(edit self, missing: Sky, total: Rgb) -> (Glow, Rgb) {
+  require missing.grid.rows % 8 == 0
+  claim never panics
+
   blocks = missing.coarsened(@size.rows)
   scores = List.filled_by(@appeal.size, cell => @appeal[cell] * blocks.light[cell].sum())
   worst = scores.find_max_by(score => score) else panic("a grid has cells")
@@ -81,8 +90,14 @@ fn Seeds.next(edit self, missing: Sky, total: Rgb) -> (Glow, Rgb) {
 
 // The sky, with a list for each number so that loops over the cells vectorize.
 data Cells { x: List<F64>, y: List<F64>, z: List<F64>, area: List<F64>, light: [List<F64>; 3] }
+  where x.size == area.size,
+    y.size == area.size,
+    z.size == area.size,
+    light.all(plane => plane.size == area.size)
 
 fn Cells.of(sky: Sky) -> Cells {
+  claim result.area.size == sky.light.size
+
   centers = List.filled_by(sky.light.size, cell => sky.grid.center(cell))
   Cells {
     x: centers.map(center => center.x),
@@ -107,11 +122,20 @@ fn Drawing.new(size: Size) -> Drawing {
   Drawing { light: [List.filled(size, 0.0), List.filled(size, 0.0), List.filled(size, 0.0)] }
 }
 
+spec fn Drawing.fits(self, cells: Cells) -> Bool {
+  (every footprint in @footprints { footprint.size == cells.area.size })
+    and every plane in @light { plane.size == cells.area.size }
+}
+
 fn Drawing.light_at(self, cell: Int) -> Rgb {
   Rgb { red: @light[0][cell], green: @light[1][cell], blue: @light[2][cell] }
 }
 
 fn Drawing.draw(edit self, lobes: [(Glow, Rgb)], cells: Cells) {
+  proved require @fits(cells)
+  claim never panics
+  claim @fits(cells) and @footprints.size >= lobes.size
+
   while @footprints.size < lobes.size { @footprints.push(List.filled(cells.area.size, 0.0)) }
   for edit plane in @light { plane.fill(0.0) }
   for i, (glow, light) in lobes {
@@ -140,6 +164,10 @@ simd fn add_scaled(edit sums: [F64], values: [F64], scale: F64) {
 }
 
 simd fn refine(edit lobes: [(Glow, Rgb)], cells: Cells, edit drawing: Drawing) {
+  proved require drawing.fits(cells)
+  claim never panics
+  claim drawing.fits(cells)
+
   drawing.draw(lobes, cells)
 
   // From here on, the drawing holds how many times too dim it was.

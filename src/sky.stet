@@ -65,6 +65,8 @@ pub fn Grid.center(self, cell: Int) -> Direction {
 
 // Returns the cell of a coarser grid that holds one of this grid's cells.
 pub fn Grid.coarse_cell(self, cell: Int, coarse: Grid) -> Int {
+  claim if @has(cell) { coarse.has(result) }
+
   row = cell / @columns * coarse.rows / @rows
   column = cell % @columns * coarse.rows / @rows
   row * coarse.columns + column
@@ -154,6 +156,8 @@ pub fn Sky.total(self) -> Rgb {
 
 pub fn Sky.coarsened(self, rows: Rows) -> Sky {
   require @grid.rows % rows == 0
+  claim never panics
+  claim result.grid.rows == rows
 
   var coarse = Sky.dark(rows)
   step = @grid.rows / rows
