@@ -8,6 +8,7 @@ import vectors { Vec3, vec3 }
 import ./png { Pixel }
 import ./preset { Preset }
 import ./recall
+import ./resample { is_usual_height }
 import ./sky { Grid, Sky, depth_at }
 import ./sphere { Direction, Rgb }
 
@@ -27,13 +28,26 @@ const backdrop = 0.02
 
 // Returns a PNG with the photograph's balls on the left, and the preset's on the right.
 pub fn comparison(photographed: Sky, preset: Preset) -> List<u8> {
+  proved require is_usual_height(photographed.grid.rows)
+  claim never panics except [recall.floor]
+
   png.encode(comparison_pixels(photographed, preset), 2 * tile_size)
 }
 
 fn comparison_pixels(photographed: Sky, preset: Preset) -> List<Pixel> {
+  proved require is_usual_height(photographed.grid.rows)
+  claim never panics except [recall.floor]
+  claim result.size == 4 * tile_size * tile_size
+
   rows = min(photographed.grid.rows, mirror_rows)
   (before, after) = (photographed.coarsened(rows), recall.draw(preset, rows))
-  tiles = [matte(before), matte(after), mirror(before), mirror(after)]
+  lay_out([matte(before), matte(after), mirror(before), mirror(after)])
+}
+
+fn lay_out(tiles: [List<Rgb>; 4]) -> List<Pixel> {
+  proved require every tile in tiles { tile.size == tile_size * tile_size }
+  claim never panics
+  claim result.size == 4 * tile_size * tile_size
 
   // All four share one exposure, so that a difference in brightness would show.
   var brightest = 0.0
@@ -126,7 +140,7 @@ fn radiance_from(sky: Sky, toward: Direction) -> Rgb {
   for row in top..=top + 1 {
     for column in left..=left + 1 {
       weight = (1.0 - (x - F64(column)).abs()) * (1.0 - (y - F64(row)).abs())
-      blend += sky.radiance(row.clamp(0, rows - 1) * columns + column.floor_mod(columns)) * weight
+      blend += sky.radiance(sky.grid.cell_at(row.clamp(0, rows - 1), column)) * weight
     }
   }
 

@@ -31,9 +31,7 @@ pub data Part { cell: Int, light: Rgb }
 pub fn find(sky: Sky) -> List<Found> {
   require sky.grid.rows % 16 == 0
   claim never panics
-  claim every lamp in result {
-    every part in lamp.parts { sky.grid.has(part.cell) }
-  }
+  claim lie_on(sky.grid, result)
 
   // No cell gives its light to two lamps, or twice to one.
   claim every cell in 0..sky.light.size { times_used(result, cell) <= 1 }
@@ -47,9 +45,7 @@ pub fn find(sky: Sky) -> List<Found> {
   // seam is. So they all take their patches before any of them takes a fringe.
   for equal_peaks in peaks.chunks_by(peak => field.excess[peak]) {
     invariant field.covers(sky.grid)
-    invariant every lamp in lamps {
-      every part in lamp.parts { sky.grid.has(part.cell) }
-    }
+    invariant lie_on(sky.grid, lamps)
 
     invariant field.accounts_for(lamps, [])
 
@@ -77,9 +73,7 @@ pub fn find(sky: Sky) -> List<Found> {
     cores.sort_by(core => -core.light)
     for at, core in cores {
       invariant field.covers(sky.grid)
-      invariant every lamp in lamps {
-        every part in lamp.parts { sky.grid.has(part.cell) }
-      }
+      invariant lie_on(sky.grid, lamps)
 
       invariant field.accounts_for(lamps, cores[at..])
 
@@ -90,6 +84,12 @@ pub fn find(sky: Sky) -> List<Found> {
 
   lamps.sort_by(lamp => -lamp.light.sum())
   lamps
+}
+
+pub spec fn lie_on(grid: Grid, lamps: [Found]) -> Bool {
+  every lamp in lamps {
+    every part in lamp.parts { grid.has(part.cell) }
+  }
 }
 
 spec fn times_used(lamps: [Found], cell: Int) -> Int {

@@ -4,9 +4,12 @@ import crc
 pub type Pixel = [u8; 3]
 
 const max_block_size = 65_535
+const max_pixels = 1 << 28  // They all go in one chunk, which has to be under 2 GB.
 
 pub fn encode(pixels: [Pixel], width: Size) -> List<u8> {
   require width > 0, pixels.size > 0, pixels.size % width == 0
+  require pixels.size <= max_pixels
+  claim never panics
 
   var header = List<u8>()
   header.put_be32(u32(width))
@@ -15,6 +18,8 @@ pub fn encode(pixels: [Pixel], width: Size) -> List<u8> {
 
   var rows = List<u8>()
   for row in pixels.chunks(width) {
+    invariant rows.size + 4 * _rest.remaining().sum(left => left.size) <= 4 * pixels.size
+
     rows.push(0)  // no filter
     for pixel in row { rows.extend(pixel) }
   }
@@ -34,8 +39,12 @@ fn add_chunk(edit file: List<u8>, kind: Str, contents: [u8]) {
 }
 
 fn stored_zlib(bytes: [u8]) -> List<u8> {
+  claim result.size <= 2 * bytes.size + 11
+
   var stream: List<u8> = [0x78, 0x01]
   for start in 0..bytes.size by max_block_size {
+    invariant stream.size <= 2 * start + 2
+
     end = min(start + max_block_size, bytes.size)
     stream.push(if end == bytes.size { 1 } else { 0 })
     stream.put_le16(u16(end - start))

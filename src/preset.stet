@@ -70,10 +70,13 @@ fn add_up_to(totals: Totals, discs: [(Disc, Rgb)], glows: [(Glow, Rgb)]) -> Bool
 
 // Rounds fitted sources, each with its light, to a preset.
 pub fn Preset.of(totals: Totals, discs: [(Disc, Rgb)], glows: [(Glow, Rgb)]) -> Preset {
-  // Scaling the shares to the totals would hide light that the fitting lost or counted twice.
-  require add_up_to(totals, discs, glows)
+  require discs.size <= max_sources, glows.size <= max_sources
+  claim never panics except [nearest, light_is_unbalanced]
   claim result.totals == totals
   claim result.lamps.size == discs.size and result.lobes.size == glows.size
+
+  // Scaling the shares to the totals would hide light that the fitting lost or counted twice.
+  if not add_up_to(totals, discs, glows) { light_is_unbalanced() }
 
   // In each color, the source with the most light gets the largest weight.
   var most = Rgb {}
@@ -82,18 +85,21 @@ pub fn Preset.of(totals: Totals, discs: [(Disc, Rgb)], glows: [(Glow, Rgb)]) -> 
 
   lamps = discs.map(((disc, light)) => {
     (azimuth, depth) = axis_codes(disc.axis, 65_536)
-    size = nearest(disc.radius / (pi / 2.0) * 65_536.0) - 1
+    size = nearest(disc.radius / (pi / 2.0) * 65_536.0, 1, 65_536) - 1
     Lamp { azimuth: u16(azimuth), depth: u16(depth), size: u16(size), tint: Tint.of(light, most) }
   })
 
   lobes = glows.map(((glow, light)) => {
     (azimuth, depth) = axis_codes(glow.axis, 256)
-    focus = nearest(glow.sharpness.sqrt() * 32.0)
+    focus = nearest(glow.sharpness.sqrt() * 32.0, 0, 255)
     Lobe { azimuth: u8(azimuth), depth: u8(depth), focus: u8(focus), tint: Tint.of(light, most) }
   })
 
+  if not has_source_for_each_color(totals, lamps, lobes) { light_is_unbalanced() }
   Preset { totals, lamps, lobes }
 }
+
+fn light_is_unbalanced() -> never { panic("the fitted sources hold just the picture's light") }
 
 fn Tint.of(light: Rgb, most: Rgb) -> Tint {
   Tint {
@@ -104,18 +110,21 @@ fn Tint.of(light: Rgb, most: Rgb) -> Tint {
 }
 
 fn weight_root(light: F64, most: F64) -> u16 {
-  if light == 0.0 { 0 } else { u16(nearest((light / most).sqrt() * 65_535.0)) }
+  if light == 0.0 { 0 } else { u16(nearest((light / most).sqrt() * 65_535.0, 0, 65_535)) }
 }
 
 fn axis_codes(axis: Direction, steps: Int) -> (Int, Int) {
-  azimuth = nearest(sphere.azimuth(axis) / tau * F64(steps)) % steps
-  (azimuth, nearest(sky.depth_at(sphere.elevation(axis)) * F64(steps - 1)))
+  azimuth = nearest(sphere.azimuth(axis) / tau * F64(steps), 0, steps) % steps
+  (azimuth, nearest(sky.depth_at(sphere.elevation(axis)) * F64(steps - 1), 0, steps - 1))
 }
 
 fn axis_of(azimuth: Int, depth: Int, steps: Int) -> Direction {
   sphere.direction(F64(azimuth) / F64(steps) * tau, sky.elevation_at(F64(depth) / F64(steps - 1)))
 }
 
-fn nearest(value: F64) -> Int {
-  value.round().to_int() else panic("a fitted number is finite")
+fn nearest(value: F64, low: Int, high: Int) -> Int {
+  require low <= high
+  claim low <= result <= high
+
+  value.round().to_int(low, high) else panic("a fitted number fits its field")
 }

@@ -34,7 +34,7 @@ pub fn has_signature(file: [u8]) -> Bool { file.starts_with("#?") }
 
 pub fn read(file: [u8]) -> Sky fails Damaged {
   claim never panics
-  claim if succeeds { result.grid.rows % 32 == 0 }
+  claim if succeeds { resample.is_usual_height(result.grid.rows) }
 
   header = read_header(file)
   rows = split_rows(header)

@@ -13,6 +13,7 @@ const slices_per_row = 4
 
 // Each source is scaled by what it comes to on this grid, so any grid gets all of its light.
 pub fn draw(preset: Preset, rows: Rows) -> Sky {
+  claim never panics except [floor]
   claim result.grid.rows == rows
 
   // No direction gets negative light, from any preset.
@@ -85,31 +86,41 @@ fn spread(light: Rgb, footprint: [F64]) -> Rgb {
 // Returns pieces of a disc, each with its cell and its solid angle. Testing the cells' centers
 // would miss a disc that's smaller than a cell.
 fn disc_footprint(disc: Disc, grid: Grid) -> List<(Int, F64)> {
-  claim every piece in result { not (piece.1 < 0.0) }
+  claim never panics except [floor]
+  claim are_on(grid, result)
 
   middle = sphere.elevation(disc.axis)
   top = sky.depth_at(min(middle + disc.radius, pi / 2.0))
   bottom = sky.depth_at(max(middle - disc.radius, -pi / 2.0))
-  slices = max(min_slices, floor((bottom - top) * F64(slices_per_row * grid.rows)))
+  most_slices = slices_per_row * grid.rows
+  slices = max(min_slices, floor((bottom - top) * F64(most_slices), 0, most_slices))
   thickness = (bottom - top) / F64(slices)
   columns_per_radian = F64(grid.columns) / tau
   center = sphere.azimuth(disc.axis) * columns_per_radian
 
   var pieces = List<(Int, F64)>()
   for slice in 0..slices {
+    invariant are_on(grid, pieces)
+
     depth = top + (F64(slice) + 0.5) * thickness
-    row = floor(depth * F64(grid.rows))
+    row = floor(depth * F64(grid.rows), 0, grid.rows - 1)
     column_area =
       sky.band_area(depth - thickness / 2.0, depth + thickness / 2.0) / F64(grid.columns)
     reach = half_width(disc.radius, middle, sky.elevation_at(depth)) * columns_per_radian
     (left, right) = (center - reach, center + reach)
-    for column in floor(left)..=floor(right) {
+    for column in floor(left, -grid.columns, grid.columns)..=floor(right, 0, 2 * grid.columns) {
+      invariant are_on(grid, pieces)
+
       covered = max(min(right, F64(column + 1)) - max(left, F64(column)), 0.0)
-      pieces.push((row * grid.columns + column.floor_mod(grid.columns), covered * column_area))
+      pieces.push((grid.cell_at(row, column), covered * column_area))
     }
   }
 
   pieces
+}
+
+spec fn are_on(grid: Grid, pieces: [(Int, F64)]) -> Bool {
+  every piece in pieces { grid.has(piece.0) and not (piece.1 < 0.0) }
 }
 
 // Returns how far a disc reaches to each side in azimuth, at one elevation. This is the haversine
@@ -120,6 +131,9 @@ fn half_width(radius: F64, middle: F64, elevation: F64) -> F64 {
   if spare >= room { pi } else { 2.0 * (spare / room).sqrt().asin() }
 }
 
-fn floor(value: F64) -> Int {
-  value.floor().to_int() else panic("a place on the grid is finite")
+fn floor(value: F64, low: Int, high: Int) -> Int {
+  require low <= high
+  claim low <= result <= high
+
+  value.floor().to_int(low, high) else panic("a disc lies on the sphere")
 }

@@ -3,14 +3,15 @@
 // Each way to divide it is tried: the strongest lamps are kept, and the bytes that remain go to
 // lobes, which are fitted to everything else. The preset that misplaces the least light wins.
 import parallel
-import ./lamps { Found }
+import ./lamps { Found, lie_on }
 import ./lobes
 import ./preset { Preset }
 import ./preset_file { header_size, lamp_size, lobe_size }
 import ./recall
 import ./sky { Grid, Sky }
-import ./sphere { Channel }
+import ./sphere { Channel, Rgb }
 import ./units { Totals }
+import ./shapes { Glow }
 
 // There's always room for one lobe, to hold the light that no lamp does.
 pub const min_budget = header_size + lobe_size
@@ -28,6 +29,16 @@ const max_lobes = 32
 pub data Reduction { preset: Preset, misplaced: F64 }
 
 pub fn reduce(sky: Sky, budget: Budget) -> Reduction {
+  proved require sky.grid.rows % coarse_rows == 0
+
+  // These check facts about floats that a proof can't follow.
+  claim never panics except [
+    units.exponent_for,
+    units.rounded,
+    preset.nearest,
+    preset.light_is_unbalanced,
+    recall.floor,
+  ]
   claim result.preset.totals == Totals.of(sky.total())
   claim result.preset.totals.measures(sky.total())
   claim preset_file.encode(result.preset).size <= budget
@@ -35,19 +46,31 @@ pub fn reduce(sky: Sky, budget: Budget) -> Reduction {
   totals = Totals.of(sky.total())
   coarse = sky.coarsened(coarse_rows)
   found = lamps.find(sky)
-  tried = parallel.map(splits(budget, found.size), split => {
-    kept = found[..split.lamps]
-    glows = lobes.fit(without(kept, sky.grid, coarse), split.lobes)
-    preset = Preset.of(totals, kept.map(lamp => (lamp.disc, lamp.light)), glows)
+  ways = splits(budget, found.size)
+  glows = fit_glows(ways, found, sky.grid, coarse)
+  tried = List.filled_by(ways.size, way => {
+    discs = found[..ways[way].lamps].map(lamp => (lamp.disc, lamp.light))
+    preset = Preset.of(totals, discs, glows[way])
     Reduction { preset, misplaced: coarse.misplaced_in(recall.draw(preset, coarse_rows)) }
   })
 
   tried.min_by(reduction => reduction.misplaced) else panic("there's always a split")
 }
 
+// For each split, fits lobes to what its lamps leave.
+fn fit_glows(ways: [Split], found: [Found], fine: Grid, coarse: Sky) -> List<List<(Glow, Rgb)>> {
+  proved require coarse.grid.rows == coarse_rows, lie_on(fine, found)
+  proved require every split in ways { split.lamps <= found.size and split.lobes > 0 }
+  claim never panics
+  claim result.size == ways.size and every way, split in ways { result[way].size <= split.lobes }
+
+  parallel.map(ways, split => lobes.fit(without(found[..split.lamps], fine, coarse), split.lobes))
+}
+
 // Nothing calls this. Its claim is the proof of the whole trip, from a sky through a preset's
 // bytes.
 pub fn conserves_light(sky: Sky, budget: Budget, channel: Channel) -> Bool {
+  proved require sky.grid.rows % coarse_rows == 0
   claim succeeds and result
 
   file = preset_file.encode(reduce(sky, budget).preset)
@@ -62,8 +85,8 @@ data Split { lamps: Size, lobes: Size }
 fn splits(budget: Budget, lamps_found: Size) -> List<Split> {
   claim result.size > 0
   claim every split in result {
-    split.lamps <= lamps_found
-      and split.lobes > 0
+    split.lamps <= min(lamps_found, preset.max_sources)
+      and 0 < split.lobes <= max_lobes
       and header_size + lamp_size * split.lamps + lobe_size * split.lobes <= budget
   }
 
@@ -80,8 +103,15 @@ fn splits(budget: Budget, lamps_found: Size) -> List<Split> {
 
 // Returns the coarse sky without these lamps, which were found on the fine grid.
 fn without(lamps: [Found], fine: Grid, coarse: Sky) -> Sky {
+  proved require lie_on(fine, lamps)
+
+  claim never panics
+  claim result.grid.rows == coarse.grid.rows
+
   var rest = copy coarse
   for lamp in lamps {
+    invariant rest.light.size == coarse.light.size
+
     for part in lamp.parts {
       rest.light[fine.coarse_cell(part.cell, coarse.grid)] -= part.light
     }

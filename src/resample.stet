@@ -6,6 +6,9 @@ import ./sphere { Rgb }
 // The coarsest sky is the one that the glow is fitted on.
 const min_rows = 32
 
+// Later steps rely on these, to make coarser skies.
+pub spec fn is_usual_height(rows: Int) -> Bool { rows is 32 | 64 | 128 | 256 | 512 }
+
 // Running sums for each column of a picture, with a list for each color so that loops vectorize.
 pub data ColumnSums { red: List<F64>, green: List<F64>, blue: List<F64> }
   where green.size == red.size, blue.size == red.size
@@ -26,7 +29,7 @@ pub inline fn to_sky<E>(
   add_row: pure fn(Int, F64, edit ColumnSums) fails E,
 ) -> Sky fails E {
   require width > 0, height > 0
-  claim if succeeds { result.grid.rows % min_rows == 0 }
+  claim if succeeds { is_usual_height(result.grid.rows) }
 
   rows = rows_for(height)
   columns = 2 * rows
@@ -54,7 +57,7 @@ pub inline fn to_sky<E>(
 
 // The width plays no part, since each row of the sky reads at least one whole row of the picture.
 fn rows_for(height: Int) -> Rows {
-  claim result % min_rows == 0
+  claim is_usual_height(result)
 
   var rows = min_rows
   while rows < max_rows and rows < height { rows *= 2 }

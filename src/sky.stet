@@ -54,6 +54,15 @@ pub fn band_area(top: F64, bottom: F64) -> F64 {
 
 pub fn Grid.cell_count(self) -> Size { @rows * @columns }
 
+// A column past either edge of the picture wraps around.
+pub fn Grid.cell_at(self, row: Int, column: Int) -> Int {
+  require 0 <= row < @rows
+  claim never panics
+  claim @has(result)
+
+  row * @columns + column.floor_mod(@columns)
+}
+
 // Returns a cell's solid angle.
 pub fn Grid.area(self, cell: Int) -> F64 { @row_facts[cell / @columns].cell_area }
 
@@ -65,7 +74,9 @@ pub fn Grid.center(self, cell: Int) -> Direction {
 
 // Returns the cell of a coarser grid that holds one of this grid's cells.
 pub fn Grid.coarse_cell(self, cell: Int, coarse: Grid) -> Int {
-  claim if @has(cell) { coarse.has(result) }
+  proved require @has(cell)
+  claim never panics
+  claim coarse.has(result)
 
   row = cell / @columns * coarse.rows / @rows
   column = cell % @columns * coarse.rows / @rows
@@ -174,6 +185,9 @@ pub fn Sky.coarsened(self, rows: Rows) -> Sky {
 
 // Returns the share of this sky's light that's missing from the same cell and color of another.
 pub fn Sky.misplaced_in(self, other: Sky) -> F64 {
+  require other.grid.rows == @grid.rows
+  claim never panics
+
   total = @total().sum()
   if total == 0.0 { return 0.0 }
   math.sum_of_pairs(@light, other.light, (wanted, got) => wanted.excess_over(got).sum()) / total
