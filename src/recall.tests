@@ -72,6 +72,16 @@ test "so are the smallest and largest lamps, at the poles and the seam" {
   expect_all_light_and_none_negative(Preset { totals, lamps: [lamp], lobes: [] }, 32)
 }
 
+// This is the one check in `draw` that isn't proved to pass.
+test "a disc stays on the grid, at every depth" {
+  set_time_limit(120s)
+  (grid, size) = (Grid(1), each(u16(0), 65_535))
+  for depth in 0..=65_535 {
+    lamp = Lamp { azimuth: u16.wrap(40_503 * depth), depth: u16(depth), size, tint: white }
+    expect disc_footprint(lamp.disc(), grid).any(((_, area)) => area > 0.0)
+  }
+}
+
 test "a lamp is drawn where a plain painting puts it" {
   axis = each(toward(200.0, 10.0), toward(3.0, -40.0), toward(90.0, 80.0))
   expected = paint(256, at => Rgb { red: disc(at, axis, 20.0) }).coarsened(16)

@@ -102,7 +102,13 @@ test "any sky keeps its totals and its budget" (
     sky.light[cell % 2048] += hue * F64(exponent).exp2()
   }
 
-  file = preset_file.encode(reduce(sky, budget).preset)
+  expect_totals_and_budget_kept(sky, budget)
+}
+
+fn expect_totals_and_budget_kept(sky: Sky, budget: Budget) {
+  reduction = reduce(sky, budget)
+  expect 0.0 <= reduction.misplaced <= 1.0 + 1e-9
+  file = preset_file.encode(reduction.preset)
   expect file.size <= budget
   preset = preset_file.decode(file)
   for channel in 0..3 {
@@ -110,4 +116,29 @@ test "any sky keeps its totals and its budget" (
       / 10.0.powi(preset.totals.exponent)
     expect F64(preset.amounts(channel).sum()).is_near(wanted, 0.50001)
   }
+}
+
+// This has room for 10 lamps or 14 lobes. test/captures.py tries the budgets that take longer.
+type FairBudget = Int where min_budget <= it <= 150
+type Doublings = Int where 0 <= it <= 2
+
+test "so does any scene, at any exposure" (
+  scene: Scene,
+  stops: i8,
+  detail: Doublings,
+  budget: FairBudget,
+) {
+  set_time_limit(120s)
+  var sky = scene.sky(32 << detail)
+  for edit light in sky.light { light *= F64(stops).exp2() }
+  expect_totals_and_budget_kept(sky, budget)
+}
+
+test "so does the smallest lamp that there can be, at the ends of a picture's range" {
+  set_time_limit(120s)
+  var sky = Sky.dark(512)
+  (cell, light) = each((0, 1e-72), (sky.light.size - 1, 4e39))
+  sky.light[cell] = Rgb { red: light, blue: 1e-72 }
+  expect reduce(sky, 256).preset.lamps.size == 1
+  expect_totals_and_budget_kept(sky, 256)
 }

@@ -2,6 +2,7 @@
 """Runs the built program on whole pictures, and checks it with code that shares none of its own."""
 import math
 import os
+import random
 import struct
 import subprocess
 import zlib
@@ -51,6 +52,9 @@ def for_each_row(rows, work):
 
 
 def values(pixel):
+    """A pixel is either three floats, or Radiance's four bytes."""
+    if len(pixel) == 3:
+        return pixel
     return [math.ldexp(mantissa, pixel[3] - 136) for mantissa in pixel[:3]]
 
 
@@ -96,11 +100,11 @@ def check_png(name):
     assert len(zlib.decompress(chunks[b"IDAT"])) == 512 * (1 + 3 * 512)
 
 
-def check(save, width, lamp_azimuth, budget):
-    print(save.__name__, width, lamp_azimuth, budget)
-    rows = capture(width, lamp_azimuth)
+def reduce_and_check(save, rows, budget):
+    """Checks the rules that hold for every picture, and returns each lamp's place and radius."""
     save("picture", rows)
-    run("reduce", "picture", "--preset", "preset", "--ball", "ball", "--budget", str(budget))
+    said = run("reduce", "picture", "--preset", "preset", "--ball", "ball", "--budget", str(budget))
+    assert "NaN" not in said, said
     os.remove("picture")
     assert os.path.getsize("preset") <= budget
     check_png("ball")
@@ -109,14 +113,51 @@ def check(save, width, lamp_azimuth, budget):
     sources = [line for line in lines if line[0] in ("lamp", "lobe")]
     amounts = [[int(amount) for amount in line[-3:]] for line in sources]
     unit = float(lines[-1][3])
-    assert min(map(min, amounts)) >= 0
-    assert [sum(color) for color in zip(*amounts)] == [round(t / unit) for t in total_light(rows)]
+    assert all(amount >= 0 for source in amounts for amount in source)
+    totals = [sum(source[color] for source in amounts) for color in range(3)]
+    measured = total_light(rows)
+    assert totals == [round(total / unit) for total in measured], (totals, measured)
+    assert max(measured) == 0 or 10**8 <= max(totals) <= 10**9
 
-    lamps = [[float(number) for number in line[2:5]] for line in sources if line[0] == "lamp"]
+    return [[float(number) for number in line[2:5]] for line in sources if line[0] == "lamp"]
+
+
+def check(save, width, lamp_azimuth, budget):
+    print(save.__name__, width, lamp_azimuth, budget)
+    lamps = reduce_and_check(save, capture(width, lamp_azimuth), budget)
     assert len(lamps) == (0 if budget < 39 else 1), lamps
     for azimuth, elevation, radius in lamps:
         assert degrees_between(toward(azimuth, elevation), toward(lamp_azimuth, 30)) < 0.1, lamps
         assert abs(radius - 2) < 0.1, lamps
+
+
+def check_odd_picture(seed):
+    """Tries a valid picture that no camera would take: any shape, any range, and noise."""
+    rng = random.Random(seed)
+    width, height = rng.choice([1, 2, 17, 64, 200]), rng.choice([1, 3, 33, 100, 200, 600])
+    budget = rng.choice([27, 39, 64, 256, 400, 5000, 2**63 - 1])
+    print("odd picture", seed, width, height, budget)
+    low, high = sorted(rng.choice([-149, 127, rng.randint(-149, 127), 0, 8]) for _ in range(2))
+
+    def color():
+        return [rng.choice([0, 1, 1]) * 2.0 ** rng.randint(low, high) for _ in range(3)]
+
+    backdrop, noise = rng.choice([[0, 0, 0], color()]), rng.choice([0, 0.001, 0.01, 0.1, 1])
+    rows = [
+        [color() if rng.random() < noise else backdrop for _ in range(width)] for _ in range(height)
+    ]
+    for _ in range(rng.randint(0, 3)):
+        rows[rng.choice([0, height // 2, -1])][rng.choice([0, -1])] = color()
+    reduce_and_check(save_pfm, rows, budget)
+
+
+def check_more_lamps_than_a_preset_holds():
+    dark, lit = (128, 128, 128, 110), (250, 200, 100, 140)
+    rows = [
+        [lit if x % 8 == 0 and y % 4 == 0 and 44 <= y < 84 else dark for x in range(256)]
+        for y in range(128)
+    ]
+    assert len(reduce_and_check(save_radiance, rows, 5000)) == 255
 
 
 check(save_radiance, 1024, 0, 27)
@@ -125,3 +166,6 @@ check(save_radiance, 1500, 359, 256)
 check(save_pfm, 1500, 1, 100_000)
 check(save_pfm, 700, 200, 64)
 check(save_radiance, 16384, 0, 256)
+check_more_lamps_than_a_preset_holds()
+for seed in range(60):
+    check_odd_picture(seed)
