@@ -32,7 +32,16 @@ type Failure = bad_input(Text) | bad_options(Text) | write_failed(Text)
 
 const one_output = "--preset and --ball are the same file"
 
+// The only changes to files are the saves that `reduce_picture` makes.
+claim never uses files except [files.read, io.save]
+claim never uses io.save except [reduce_picture]
+
 fn reduce_picture(picture: cli.File, options: Options) {
+  // Nothing is saved to a path until it has been found not to be the picture.
+  claim before io.save(path, _, _) {
+    any io.is_same_file(first, second) returned false { first == picture.path() and second == path }
+  }
+
   refuse_same_file(picture, options.preset, "--preset would overwrite the picture")
   refuse_same_file(picture, options.ball, "--ball would overwrite the picture")
   refuse_same_file(options.preset, options.ball, one_output)

@@ -23,3 +23,16 @@ expect_text err 'no such file or folder'
 
 expect_exit 0 "$PROGRAM" --help
 expect_text out usage
+
+# An output that's another name for the picture is refused, and the picture stays as it was.
+printf 'Pf 1 1 1 ?abc' > picture
+cp picture original
+ln -s picture soft_link
+ln picture hard_link
+for name in soft_link hard_link; do
+  expect_exit 2 "$PROGRAM" reduce picture --preset "$name" --ball ball
+  expect_text err 'would overwrite the picture'
+  expect_exit 2 "$PROGRAM" reduce "$name" --preset preset --ball picture
+  expect_text err 'would overwrite the picture'
+done
+cmp picture original
