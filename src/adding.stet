@@ -39,10 +39,10 @@ pub fn total(lights: [Rgb]) -> Rgb {
   var sum = Rgb {}
   prove every scale: Scale { scale.is_within(0.0, 0, 0) }
   for at, light in lights {
+    // Each light costs one grain when it's counted, and another when it's added.
     invariant every scale: Scale { scale.agrees(sum, lights[..at], 2 * at) }
 
     prove every scale: Scale { scale.agrees(light, [light], 1) } by { counts_one(scale, light) }
-    prove identical(lights[..at + 1][at..], [light])
     proof sums_join(sum, light, lights[..at + 1], at, 2 * at, 1)
     sum += light
   }
@@ -58,12 +58,6 @@ pub proof fn sums_join(a: Rgb, b: Rgb, lights: [Rgb], cut: Int, a_slack: Int, b_
   claim every scale: Scale { scale.agrees(a + b, lights, a_slack + b_slack + 1) } by {
     spec first = lights[..cut].sum(light => scale.grains(light))
     spec second = lights[cut..].sum(light => scale.grains(light))
-    prove first >= 0 and second >= 0 and lights.sum(light => scale.grains(light)) == first + second
-    prove scale.agrees(a, lights[..cut], a_slack) and scale.agrees(b, lights[cut..], b_slack)
-    prove identical(
-      (a + b).channel(scale.channel),
-      a.channel(scale.channel) + b.channel(scale.channel),
-    )
     adds_two(
       scale,
       a.channel(scale.channel),

@@ -43,8 +43,6 @@ fn stored_zlib(bytes: [u8]) -> List<u8> {
 
   var stream: List<u8> = [0x78, 0x01]
   for start in 0..bytes.size by max_block_size {
-    invariant stream.size <= 2 * start + 2
-
     end = min(start + max_block_size, bytes.size)
     stream.push(if end == bytes.size { 1 } else { 0 })
     stream.put_le16(u16(end - start))

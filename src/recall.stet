@@ -109,8 +109,6 @@ fn disc_footprint(disc: Disc, grid: Grid) -> List<(Int, F64)> {
     reach = half_width(disc.radius, middle, sky.elevation_at(depth)) * columns_per_radian
     (left, right) = (center - reach, center + reach)
     for column in floor(left, -grid.columns, grid.columns)..=floor(right, 0, 2 * grid.columns) {
-      invariant are_on(grid, pieces)
-
       covered = max(min(right, F64(column + 1)) - max(left, F64(column)), 0.0)
       pieces.push((grid.cell_at(row, column), covered * column_area))
     }

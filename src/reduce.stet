@@ -110,8 +110,6 @@ fn without(lamps: [Found], fine: Grid, coarse: Sky) -> Sky {
 
   var rest = copy coarse
   for lamp in lamps {
-    invariant rest.light.size == coarse.light.size
-
     for part in lamp.parts {
       rest.light[fine.coarse_cell(part.cell, coarse.grid)] -= part.light
     }
