@@ -7,6 +7,10 @@
   to it once. The preset records the unit.
 - **Which pictures?** Latitude-longitude panoramas, as Radiance (.hdr) or PFM files.
 - **How small is the budget?** The user chooses, and the default is 256 bytes for the whole file.
+- **What is one source?** A connected patch that's at least a tenth as bright as its peak. The seam
+  never divides one. But on the seam as anywhere else, a window with dark bars is a lamp for each
+  pane, a hot spot that's over 10 times as bright as the rest of its lamp can be a lamp of its own,
+  and a long, thin tube may stay in the glow.
 
 ## Rules that must always hold
 1. The red, green and blue that I get back from a preset add up to the picture's totals, to the unit.
@@ -30,8 +34,6 @@
   or if it touches a source with more light, as glare does.
 - Patches with exactly the same peak, such as the panes of a clipped window, are never each other's
   glare. A dim bar between two of them goes to the one with more light, or to either if they tie.
-- A hot spot that's over 10 times as bright as the rest of its lamp can be a lamp of its own, whether
-  or not it's on the seam.
 - Lamps are found on a grid of at most 1024 by 512, so two with a gap of under about 0.7
   degrees may be taken as one.
 - The strongest lamps are kept, and how many is chosen to misplace the least light on a grid of 5.6

@@ -34,20 +34,43 @@ can't be written. On four cores, a 2K picture takes about 0.2 s, and a 16K one a
 whole file is held in memory.
 
 ## What's proved
-- Once the picture has been measured in whole units, no unit is lost or gained. After a preset is
-  made, encoded and decoded, its lamps and lobes add up to exactly the measured red, green and blue.
-- No lamp or lobe of any preset has a negative amount of any color.
-- An encoded preset is never larger than its budget, and decodes to the same preset.
-- No bytes can crash the decoding of a preset, the parsing of a picture's header, or the unpacking
-  of a Radiance row.
+- **The totals.** After a preset is made, encoded and decoded, its lamps and lobes add up to exactly
+  the measured red, green and blue. Each of those is the sum of the grid's cells, rounded to the
+  nearest unit, in the unit that gives the largest nine digits. That sum is within two parts in a
+  billion of the exact one, if it's between 1e-14 and 1e45 and no cell is negative. Turning pixels
+  into cells is only tested.
+- **No negative light.** No source of any preset has a negative amount, and no direction gets
+  negative light when any preset is drawn on any grid. That it's never NaN is only tested.
+- **The seam.** A cell's neighbors are just the cells that touch it once the picture's edges are
+  joined. A lamp's patch takes in every neighbor that's free and bright enough, so it never stops at
+  the seam. Which patches become lamps is only tested.
+- **No cell is in two lamps,** or twice in one.
+- **The budget.** An encoded preset is never larger than its budget, and decodes to the same preset.
+- **The picture.** Nothing is saved to a path until it has been found not to be the picture, and
+  files are changed in no other way. Another program could still move a link after that check.
+- **No crashes.** No bytes can crash the reading of a picture, or the decoding or listing of a
+  preset. No picture can crash the finding of lamps or the fitting of lobes. Making the preset and
+  rendering the ball can only crash at the checks below. This leaves out running out of memory, and
+  the handling of options, files and messages in src/main.stet. No run is proved to finish.
 
-The first three are about runs that finish. The fitting uses floats, and isn't proved never to
-panic. That each color with light has a source to carry it is checked whenever a preset is made.
+## What's checked on every run
+These are facts about floats that aren't proved. If one were false, `reduce` would panic.
+- The totals have a unit (`exponent_for`), and fit their fields (`rounded`).
+- Before their shares are scaled, the fitted lamps and lobes add up to the totals within one unit,
+  so a lamp's light can't be counted again in the glow. Each color with light also has a source to
+  carry it (`light_is_unbalanced`).
+- Each fitted direction, size and color fits its field (`nearest`).
+- A lamp is drawn on the grid (`floor`).
 
 ## What's only tested
+- That those checks pass. They're tried on generated scenes, and on pictures of odd shapes whose
+  values span a float's whole range, with budgets from the least to the largest.
 - Measuring the picture. The totals are compared, to the unit, with a separate program's, on
-  pictures of up to 16384 by 8192.
-- That a preset, when it's drawn, has all of its light and none that's negative in any direction.
-- That a lamp across the seam or over a pole is one lamp, with the right direction, size and color.
+  pictures of up to 16384 by 8192. Each unit is compared with its power of ten.
+- That a lamp's light is taken out of the glow in the directions that it came from.
+- That a preset, when it's drawn, has all of its light.
+- That a disc, a short tube or an uneven lamp across the seam or over a pole is one lamp, and that
+  a scene of windows and other lamps on a textured background has the same lamps when it's turned.
+  The turns are multiples of 11.25 degrees, which is the grid that the background is estimated on.
 - The fit of the lobes, the division of the budget, the listing and the test ball.
-- That damaged files are refused with a reason, and that the picture is never overwritten.
+- That damaged files are refused with a reason.
