@@ -132,6 +132,16 @@ test "separate lamps stay separate, with the most light first" {
     and degrees_between(lamps[1].disc.axis, small) < 1.0
 }
 
+test "two lamps whose faint halos meet are both found" {
+  (left, right) = (toward(354.0, 0.0), toward(6.0, 0.0))
+  sky = paint(128, at => {
+    halo = 0.01 * haze(at, left, 200.0) + 0.009 * haze(at, right, 200.0)
+    gray(1.0) + orange * (disc(at, left, 5.0) + 0.9 * disc(at, right, 5.0) + halo)
+  })
+
+  expect find(sky).size == 2
+}
+
 test "the glare around a lamp isn't another lamp" {
   axis = toward(0.0, 30.0)
   sky = paint(
