@@ -1,5 +1,5 @@
 import ./painting { degrees_between, disc, gray, haze, is_close, paint, toward, turned }
-import ./scenes { Backdrop, Elevation, Fixture, Scene, Shape }
+import ./scenes { Azimuth, Backdrop, Elevation, Fixture, Scene, Shape }
 
 const orange = Rgb { red: 900.0, green: 500.0, blue: 100.0 }
 
@@ -40,14 +40,17 @@ test "a lamp across the seam is the same lamp as one in the middle" (
     and is_close(split.light, whole.light, 1e-9)
 }
 
+fn in_front_of(backdrop: Backdrop, sources: Sky) -> Sky {
+  var sky = Scene { backdrop, fixtures: [] }.sky(sources.grid.rows)
+  for cell, light in sources.light { sky.light[cell] += light }
+  sky
+}
+
 // The fixture is painted finely and then averaged, as a camera would. Near a pole the cells are
 // slivers, and painting only their centers would leave dark gaps in a slanted tube.
 fn expect_one_whole_lamp(fixture: Fixture, backdrop: Backdrop) {
   alone = Scene { backdrop: :black, fixtures: [fixture] }.sky(256).coarsened(64)
-  var sky = Scene { backdrop, fixtures: [] }.sky(64)
-  for cell, light in alone.light { sky.light[cell] += light }
-
-  [lamp] = find(sky) else panic("expected one lamp")
+  [lamp] = find(in_front_of(backdrop, alone)) else panic("expected one lamp")
   expect is_close(lamp.light, alone.total(), 0.01)
   expect degrees_between(lamp.disc.axis, toward(F64(fixture.azimuth), F64(fixture.elevation))) < 3.0
 }
@@ -140,6 +143,35 @@ test "two lamps whose faint halos meet are both found" {
   })
 
   expect find(sky).size == 2
+}
+
+type BulbRadius = Int where 4 <= it <= 9
+type BulbPercent = Int where 40 <= it <= 100
+data Bulb { radius: BulbRadius, percent: BulbPercent }
+
+test "each bulb on a dim panel is a lamp, whichever is the brightest or the largest" (
+  bulbs: [Bulb; 4],
+  backdrop: Backdrop,
+  azimuth: Azimuth,
+) {
+  set_time_limit(120s)
+  middle = toward(F64(azimuth), 0.0)
+  axes = [(-11.0, -11.0), (-11.0, 11.0), (11.0, -11.0), (11.0, 11.0)].map(
+    ((right, up)) => toward(F64(azimuth) + right, up)
+  )
+  sky = in_front_of(backdrop, paint(64, at => {
+    var level = 0.03 * disc(at, middle, 26.0)
+    for i, bulb in bulbs {
+      level += F64(bulb.percent) / 100.0 * disc(at, axes[i], F64(bulb.radius))
+    }
+
+    orange * level * 10.0
+  }))
+
+  lamps = find(sky)
+  for axis in axes {
+    expect lamps.count(lamp => degrees_between(lamp.disc.axis, axis) < 1.5) == 1
+  }
 }
 
 test "the glare around a lamp isn't another lamp" {
