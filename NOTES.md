@@ -31,9 +31,10 @@
 - A lamp's peak is over 6 times as bright as the background around it, it has at least 0.2% of the
   picture's light, and its radius is at most 45 degrees. It takes only the light above the background.
 - A bright patch stays in the glow if a lobe matches it better than a disc, as with a soft haze,
-  or if it touches a source with more light, as glare does.
-- Patches with exactly the same peak, such as the panes of a clipped window, are never each other's
-  glare. A dim bar between two of them goes to the one with more light, or to either if they tie.
+  or if it runs into a source with more light, as glare does. A gap that's under a tenth as bright
+  as the patch's peak keeps them apart.
+- A dim bar between two lamps goes to the one with the brighter peak, then to the one with more
+  light, or to either if they tie.
 - Lamps are found on a grid of at most 1024 by 512, so two with a gap of under about 0.7
   degrees may be taken as one.
 - The strongest lamps are kept, and how many is chosen to misplace the least light on a grid of 5.6

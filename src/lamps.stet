@@ -63,7 +63,7 @@ pub fn find(sky: Sky) -> List<Found> {
       cells = field.take_patch(peak, sky)
       parts = parts_in(cells, sky, background)
       light = light_in(parts).sum()
-      is_glare = field.mark(cells, light, sky)
+      is_glare = field.mark(peak, cells, light, sky)
       if is_glare or light < min_light { continue }
 
       disc = fit_disc(parts, sky) else continue
@@ -196,16 +196,17 @@ fn Field.take_fringe(edit self, core: Core, sky: Sky) -> List<Int> {
   cells
 }
 
-// Records a patch's light, and returns true if the patch is glare, because it touches a stronger
-// source.
-fn Field.mark(edit self, cells: [Int], light: F64, sky: Sky) -> Bool {
-  proved require @covers(sky.grid), every cell in cells { sky.grid.has(cell) }
+// Records a patch's light, and returns true if the patch is glare, because it runs into a stronger
+// source. A fringe that's too dim to be in the patch is a gap between them.
+fn Field.mark(edit self, peak: Int, cells: [Int], light: F64, sky: Sky) -> Bool {
+  proved require @covers(sky.grid), sky.grid.has(peak), every cell in cells { sky.grid.has(cell) }
   claim @covers(sky.grid)
 
+  floor = edge_of_peak * @excess[peak]
   var strongest = light
   for cell in cells {
     for neighbor in sky.grid.neighborhood(cell) {
-      strongest = max(strongest, @source_light[neighbor])
+      if @excess[neighbor] >= floor { strongest = max(strongest, @source_light[neighbor]) }
     }
   }
 
