@@ -74,6 +74,20 @@ test "so is a tube that ends beside a pole" {
   expect_one_whole_lamp(tube, :textured)
 }
 
+// An even window, between two meridians and two parallels.
+fn wide_window(azimuth: Int, elevation: Int, width: Int, height: Int) -> Sky {
+  paint(64, at => {
+    right = (sphere.azimuth(at).to_degrees() - F64(azimuth) + 180.0).floor_mod(360.0) - 180.0
+    up = sphere.elevation(at).to_degrees() - F64(elevation)
+    is_inside = 2.0 * right.abs() < F64(width) and 2.0 * up.abs() < F64(height)
+    if is_inside { orange * 10.0 } else { Rgb {} }
+  })
+}
+
+test "a wide window across the seam isn't a lamp at each end" {
+  expect find(in_front_of(:even, wide_window(0, 0, 140, 50))).size <= 1
+}
+
 // A turn is in 32nds, since the background is estimated on a grid of that many columns.
 type Turn = Int where 1 <= it < 32
 
