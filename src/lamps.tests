@@ -88,6 +88,47 @@ test "a wide window across the seam isn't a lamp at each end" {
   expect find(in_front_of(:even, wide_window(0, 0, 140, 50))).size <= 1
 }
 
+type WindowWidth = Int where 30 <= it <= 180
+type WindowHeight = Int where 30 <= it <= 90
+
+test "an even source of any size is one whole lamp, or stays whole in the glow" (
+  backdrop: Backdrop,
+  azimuth: Azimuth,
+  elevation: Elevation,
+  width: WindowWidth,
+  height: WindowHeight,
+) {
+  set_time_limit(120s)
+  window = wide_window(azimuth, elevation, width, height)
+  lit = List
+    .filled_by(window.light.size, cell => cell)
+    .filter(cell => window.light[cell].sum() > 0.0)
+  for lamp in find(in_front_of(backdrop, window)) {
+    expect lamp.parts.map(part => part.cell).sorted() == lit
+  }
+}
+
+type LargeRadius = Int where 25 <= it <= 45
+
+test "a large round lamp is found whole, wherever it is" (
+  azimuth: Azimuth,
+  elevation: Elevation,
+  radius: LargeRadius,
+) {
+  set_time_limit(120s)
+  axis = toward(F64(azimuth), F64(elevation))
+  alone = paint(64, at => orange * disc(at, axis, F64(radius)))
+  lamps = find(in_front_of(:even, alone))
+  if radius > 35 and lamps.is_empty() { return }  // All of it may be taken for background.
+
+  [lamp] = lamps else panic("expected one lamp")
+  expect degrees_between(lamp.disc.axis, axis) < 1.5
+  expect lamp.disc.radius.to_degrees().is_near(F64(radius), 1.5)
+
+  // What's taken for background is always under a sixth of the peak.
+  expect is_close(lamp.light, alone.total(), 1.0 / 6.0)
+}
+
 // A turn is in 32nds, since the background is estimated on a grid of that many columns.
 type Turn = Int where 1 <= it < 32
 
