@@ -39,11 +39,11 @@ pub fn find(sky: Sky) -> List<Found> {
   background = Background.of(sky)
   min_light = min_share * sky.total().sum()
   var field = Field.of(sky, background), lamps = List<Found>()
-  peaks = field.peaks(sky, background)
+  peaks = field.peaks(sky.grid)
 
   // Equal peaks, such as the panes of a clipped window, come in an order that depends on where the
   // seam is. So they all take their patches before any of them takes a fringe.
-  for equal_peaks in peaks.chunks_by(peak => field.excess[peak]) {
+  for equal_peaks in peaks.chunks_by(peak => field.contrast.excess(peak)) {
     invariant field.covers(sky.grid)
     invariant lie_on(sky.grid, lamps)
 
@@ -53,7 +53,7 @@ pub fn find(sky: Sky) -> List<Found> {
     for peak in equal_peaks {
       invariant field.covers(sky.grid)
       invariant every core in cores {
-        every cell in core.cells { sky.grid.has(cell) }
+        sky.grid.has(core.peak) and every cell in core.cells { sky.grid.has(cell) }
       }
 
       invariant field.accounts_for(lamps, cores)
@@ -61,13 +61,13 @@ pub fn find(sky: Sky) -> List<Found> {
       if field.is_taken(peak) { continue }
 
       cells = field.take_patch(peak, sky)
-      parts = parts_in(cells, sky, background)
+      parts = field.parts_in(cells, peak, sky, background)
       light = light_in(parts).sum()
       is_glare = field.mark(peak, cells, light, sky)
       if is_glare or light < min_light { continue }
 
       disc = fit_disc(parts, sky) else continue
-      cores.push(Core { disc, light, cells })
+      cores.push(Core { peak, disc, light, cells })
     }
 
     cores.sort_by(core => -core.light)
@@ -77,7 +77,8 @@ pub fn find(sky: Sky) -> List<Found> {
 
       invariant field.accounts_for(lamps, cores[at..])
 
-      parts = parts_in(field.take_fringe(core, sky), sky, background)
+      cells = field.take_fringe(core, sky)
+      parts = field.parts_in(cells, core.peak, sky, background)
       lamps.push(Found { disc: core.disc, light: light_in(parts), parts })
     }
   }
@@ -97,11 +98,34 @@ spec fn times_used(lamps: [Found], cell: Int) -> Int {
 }
 
 // A patch that has been accepted as a lamp, and doesn't have its fringe yet.
-data Core { disc: Disc, light: F64, cells: List<Int> }
+data Core { peak: Int, disc: Disc, light: F64, cells: List<Int> }
+
+// The brightness of each cell, and of the background that's estimated there.
+data Contrast { seen: List<F64>, behind: List<F64> } where behind.size == seen.size
+
+fn Contrast.outshines_background(self, peak: Int, cell: Int) -> Bool {
+  @seen[peak] > peak_contrast * @behind[cell]
+}
+
+// Returns the cell whose background counts for one cell of a peak's source. In the middle of a wide
+// source, the estimate is the source itself, so the background at the peak stands in for it.
+fn Contrast.background_cell(self, cell: Int, peak: Int) -> Int {
+  if @outshines_background(peak, cell) { cell } else { peak }
+}
+
+fn Contrast.excess(self, cell: Int) -> F64 { standing_out(@seen[cell], @behind[cell]) }
+
+fn Contrast.excess_in_patch(self, cell: Int, peak: Int) -> F64 {
+  standing_out(@seen[cell], @behind[@background_cell(cell, peak)])
+}
+
+// Returns how much brighter than its background something is, or 0 if it doesn't stand out.
+fn standing_out(seen: F64, behind: F64) -> F64 {
+  if seen > edge_contrast * behind { seen - behind } else { 0.0 }
+}
 
 type Field {
-  // How much brighter than the background each cell is, or 0 if it doesn't stand out.
-  excess: List<F64>,
+  contrast: Contrast,
   taken: List<Bool>,
 
   // For a cell in a patch, the light of the source that the patch is, or is the glare of.
@@ -112,17 +136,17 @@ fn Field.of(sky: Sky, background: Background) -> Field {
   claim result.covers(sky.grid)
 
   size = sky.light.size
-  excess = parallel.filled_by(size, cell => {
-    (seen, behind) = (sky.radiance(cell).sum(), background.behind(sky.grid, cell).sum())
-    if seen > edge_contrast * behind { seen - behind } else { 0.0 }
-  })
+  contrast = Contrast {
+    seen: parallel.filled_by(size, cell => sky.radiance(cell).sum()),
+    behind: parallel.filled_by(size, cell => background.behind(sky.grid, cell).sum()),
+  }
 
-  Field { excess, taken: List.filled(size, false), source_light: List.filled(size, 0.0) }
+  Field { contrast, taken: List.filled(size, false), source_light: List.filled(size, 0.0) }
 }
 
 spec fn Field.covers(self, grid: Grid) -> Bool {
   size = grid.rows * grid.columns
-  @excess.size == size and @taken.size == size and @source_light.size == size
+  @contrast.seen.size == size and @taken.size == size and @source_light.size == size
 }
 
 // Between them, the lamps and the cores hold only cells that are taken, and none twice.
@@ -136,20 +160,20 @@ spec fn Field.accounts_for(self, lamps: [Found], cores: [Core]) -> Bool {
 fn Field.is_taken(self, cell: Int) -> Bool { @taken[cell] }
 
 // Returns the cells that are bright enough to start a lamp, brightest first.
-fn Field.peaks(self, sky: Sky, background: Background) -> List<Int> {
-  proved require @covers(sky.grid)
+fn Field.peaks(self, grid: Grid) -> List<Int> {
+  proved require @covers(grid)
   claim never panics
-  claim every cell in result { sky.grid.has(cell) }
+  claim every cell in result { grid.has(cell) }
 
   var peaks = List<Int>()
-  for cell, excess in @excess {
-    if excess > 0.0 and excess > (peak_contrast - 1.0) * background.behind(sky.grid, cell).sum() {
+  for cell in 0..grid.cell_count() {
+    if @contrast.excess(cell) > 0.0 and @contrast.outshines_background(cell, cell) {
       peaks.push(cell)
     }
   }
 
   // Positive floats are in the same order as their bits, and sorting by an integer is faster.
-  peaks.sort_by_int(cell => -Int(@excess[cell].bits()))
+  peaks.sort_by_int(cell => -Int(@contrast.excess(cell).bits()))
   peaks
 }
 
@@ -165,16 +189,16 @@ fn Field.take_patch(edit self, peak: Int, sky: Sky) -> List<Int> {
     every to in 0..@taken.size {
       if sky.grid.touches(from, to)
           and not (old @taken)[to]
-          and @excess[to] >= 0.1 * @excess[peak] {
+          and @contrast.excess_in_patch(to, peak) >= 0.1 * @contrast.excess(peak) {
         result.has(to)
       }
     }
   }
 
-  floor = edge_of_peak * @excess[peak]
+  floor = edge_of_peak * @contrast.excess(peak)
   var cells: List<Int> = [peak]
   @taken[peak] = true
-  flood(edit cells, edit @taken, sky.grid, (_, to) => @excess[to] >= floor)
+  flood(edit cells, edit @taken, sky.grid, (_, to) => @contrast.excess_in_patch(to, peak) >= floor)
   cells
 }
 
@@ -189,7 +213,8 @@ fn Field.take_fringe(edit self, core: Core, sky: Sky) -> List<Int> {
   edge = (fringe_reach * (core.disc.radius + pi / F64(sky.grid.rows))).cos()
   var cells = copy core.cells
   flood(edit cells, edit @taken, sky.grid, (from, to) => {
-    0.0 < @excess[to] <= @excess[from] and sky.grid.center(to).dot(core.disc.axis) >= edge
+    0.0 < @contrast.excess(to) <= @contrast.excess(from)
+      and sky.grid.center(to).dot(core.disc.axis) >= edge
   })
 
   for cell in cells { @source_light[cell] = core.light }
@@ -202,11 +227,13 @@ fn Field.mark(edit self, peak: Int, cells: [Int], light: F64, sky: Sky) -> Bool 
   proved require @covers(sky.grid), sky.grid.has(peak), every cell in cells { sky.grid.has(cell) }
   claim @covers(sky.grid)
 
-  floor = edge_of_peak * @excess[peak]
+  floor = edge_of_peak * @contrast.excess(peak)
   var strongest = light
   for cell in cells {
     for neighbor in sky.grid.neighborhood(cell) {
-      if @excess[neighbor] >= floor { strongest = max(strongest, @source_light[neighbor]) }
+      if @contrast.excess_in_patch(neighbor, peak) >= floor {
+        strongest = max(strongest, @source_light[neighbor])
+      }
     }
   }
 
@@ -279,13 +306,14 @@ spec fn adds_what_it_takes(had: [Int], was_taken: [Bool], cells: [Int], taken: [
   }
 }
 
-fn parts_in(cells: [Int], sky: Sky, background: Background) -> List<Part> {
-  proved require every cell in cells { sky.grid.has(cell) }
+fn Field.parts_in(self, cells: [Int], peak: Int, sky: Sky, background: Background) -> List<Part> {
+  proved require @covers(sky.grid), sky.grid.has(peak), every cell in cells { sky.grid.has(cell) }
   claim never panics
   claim result.map(part => part.cell) == cells
 
   cells.map(cell => {
-    behind = background.behind(sky.grid, cell) * sky.grid.area(cell)
+    behind =
+      background.behind(sky.grid, @contrast.background_cell(cell, peak)) * sky.grid.area(cell)
     Part { cell, light: sky.light[cell].excess_over(behind) }
   })
 }
