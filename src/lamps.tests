@@ -246,6 +246,28 @@ test "a hot pixel doesn't hide the lamp that it's in" {
   expect find(sky)[0].disc.radius.to_degrees().is_near(25.0, 1.0)
 }
 
+// The lamp is on the seam, and is `slope` percent brighter at one side than in its middle. One
+// cell, `right` of the middle, is `tenths` tenths as bright as the middle.
+fn expect_lamp_around_hot_pixel(slope: Int, right: Int, tenths: Int) {
+  axis = toward(0.0, 0.0)
+  alone = paint(128, at => {
+    orange * disc(at, axis, 20.0) * (1.0 + F64(slope) / 100.0 * at.x / 20.0.to_radians().sin())
+  })
+
+  var sky = in_front_of(:even, alone)
+  hot = sky.grid.cell_at(64, right)
+  sky.light[hot] = orange * F64(tenths) / 10.0 * sky.grid.area(hot)
+
+  [lamp, ..] = find(sky) else panic("expected a lamp")
+  expect degrees_between(lamp.disc.axis, axis) < 3.0
+  expect lamp.disc.radius.to_degrees().is_near(20.0, 1.0)
+  expect is_close(lamp.light, alone.total(), 0.15)
+}
+
+test "nor does one that's just 10 times as bright as the middle of an uneven lamp" {
+  expect_lamp_around_hot_pixel(10, -4, 100)
+}
+
 test "smooth or even light has no lamps" {
   expect find(Sky.dark(32)).is_empty()
   expect find(paint(32, _ => gray(7.0))).is_empty()
