@@ -268,6 +268,18 @@ test "nor does one that's just 10 times as bright as the middle of an uneven lam
   expect_lamp_around_hot_pixel(10, -4, 100)
 }
 
+type Slope = Int where 0 <= it <= 30
+type HotColumn = Int where -13 <= it <= 12
+
+test "nor does one whose tenth is anywhere in the lamp's range, or just outside it" (
+  slope: Slope,
+  right: HotColumn,
+  offset: Offset,
+) {
+  set_time_limit(120s)
+  expect_lamp_around_hot_pixel(slope, right, 100 + (slope + 5) * offset / 100)
+}
+
 test "smooth or even light has no lamps" {
   expect find(Sky.dark(32)).is_empty()
   expect find(paint(32, _ => gray(7.0))).is_empty()
