@@ -30,6 +30,8 @@
   is used.
 - A lamp's peak is over 6 times as bright as the background around it, it has at least 0.2% of the
   picture's light, and its radius is at most 45 degrees. It takes only the light above the background.
+- If a patch is on average under a fifth as bright as its peak, the peak is a hot spot, and the patch
+  goes on down to a tenth of that average.
 - A source with a radius of over about 35 degrees may be taken for background, and stay in the glow.
   So may a lamp that touches a wide area, such as the sky, and is under 6 times as bright as it.
 - A bright patch stays in the glow if a lobe matches it better than a disc, as with a soft haze,

@@ -2,8 +2,8 @@
 //
 // Starting from the brightest cell, each patch is flooded down to a tenth of its peak. A patch
 // becomes a lamp unless it's faint, is the glare around a stronger one, or is soft enough to be a
-// lobe. All the geometry is done with vectors and with neighbors that wrap, so the seam plays no
-// part.
+// lobe. All the geometry is done with vectors and with neighbors that wrap, so the seam never
+// divides a patch.
 import math { pi }
 import parallel
 import vectors { vec3 }
@@ -17,7 +17,8 @@ const peak_contrast = 6.0
 const edge_contrast = 2.0
 
 const edge_of_peak = 0.1
-const min_share = 0.002  // of all the light in the sky
+const min_clearance = 2.0  // how many times its floor a patch has to be, on average
+const min_share = 0.002    // of all the light in the sky
 const max_radius = pi / 4.0
 
 // A lamp's fringe reaches this many times its radius, plus this many cells.
@@ -199,6 +200,20 @@ fn Field.take_patch(edit self, peak: Int, sky: Sky) -> List<Int> {
   var cells: List<Int> = [peak]
   @taken[peak] = true
   flood(edit cells, edit @taken, sky.grid, (_, to) => @contrast.excess_in_patch(to, peak) >= floor)
+
+  // If the patch barely clears that floor, the peak is only a hot spot, and the floor may cut
+  // through the lamp that it's in.
+  mean = math.sum_of(cells, cell => @contrast.excess_in_patch(cell, peak)) / F64(cells.size)
+  if mean < min_clearance * floor {
+    lower = min(edge_of_peak * mean, floor)
+    flood(
+      edit cells,
+      edit @taken,
+      sky.grid,
+      (_, to) => @contrast.excess_in_patch(to, peak) >= lower,
+    )
+  }
+
   cells
 }
 
