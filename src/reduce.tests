@@ -37,6 +37,13 @@ test "a larger budget misplaces less light" {
   expect errors.reversed().is_sorted() and errors[0] > 0.5 and errors[3] < 0.15
 }
 
+test "a budget with room for everything doesn't force in a lamp that fits badly" {
+  set_time_limit(120s)
+  axis = toward(0.0, 0.0)
+  ring = paint(32, at => gray(1.0 + 1000.0 * (disc(at, axis, 30.0) - disc(at, axis, 20.0))))
+  expect reduce(ring, 318).misplaced <= reduce(ring, 317).misplaced
+}
+
 test "a lamp in the dark needs no lobes, and a black picture needs nothing" {
   lone = reduce(
     paint(64, at => Rgb { red: 0.3, blue: 7.0 } * disc(at, toward(0.0, 0.0), 9.0)),
