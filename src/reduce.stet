@@ -90,6 +90,15 @@ fn splits(budget: Budget, lamps_found: Size) -> List<Split> {
       and header_size + lamp_size * split.lamps + lobe_size * split.lobes <= budget
   }
 
+  // No mix that fits is overlooked: its lamps are tried with at least as many lobes.
+  claim every lamps in 0..=min(lamps_found, preset.max_sources) {
+    every lobes in 1..=max_lobes {
+      if header_size + lamp_size * lamps + lobe_size * lobes <= budget {
+        any split in result { split.lamps == lamps and split.lobes >= lobes }
+      }
+    }
+  }
+
   most_lamps = min(min(lamps_found, preset.max_sources), (budget - min_budget) / lamp_size)
   var splits = List<Split>()
   for lamps in reverse 0..most_lamps + 1 {
