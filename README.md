@@ -30,8 +30,9 @@ ball.png has the photograph on the left and the preset on the right, at one expo
 matte in the top row and mirrored in the bottom one, and the camera faces the middle of the picture.
 
 The exit code is 1 for an input that can't be used, 2 for a wrong option, and 3 for an output that
-can't be written. On four cores, a 2K picture takes about 0.2 s, and a 16K one about a second. The
-whole file is held in memory.
+can't be written. On four cores, a 2K picture takes about 0.2 s, and a 16K one about a second. Each
+number of lamps that fits is tried, so 255 lamps and a budget to hold them take about 8 s. The whole
+file is held in memory.
 
 ## What's proved
 - **The totals.** After a preset is made, encoded and decoded, its lamps and lobes add up to exactly
@@ -46,6 +47,7 @@ whole file is held in memory.
   the seam. Which patches become lamps is only tested.
 - **No cell is in two lamps,** or twice in one.
 - **The budget.** An encoded preset is never larger than its budget, and decodes to the same preset.
+  The mixes to choose from include every number of lamps that fits, each with as many lobes as fit.
 - **The picture.** Nothing is saved to a path until it has been found not to be the picture, and
   files are changed in no other way. Another program could still move a link after that check.
 - **No crashes.** No bytes can crash the reading of a picture, or the decoding or listing of a

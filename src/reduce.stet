@@ -80,8 +80,7 @@ pub fn conserves_light(sky: Sky, budget: Budget, channel: Channel) -> Bool {
 
 data Split { lamps: Size, lobes: Size }
 
-// Returns the ways to spend a budget, most lamps first. A lamp is only left out to make room for
-// lobes.
+// Returns the ways to spend a budget, most lamps first.
 fn splits(budget: Budget, lamps_found: Size) -> List<Split> {
   claim result.size > 0
   claim every split in result {
@@ -100,14 +99,10 @@ fn splits(budget: Budget, lamps_found: Size) -> List<Split> {
   }
 
   most_lamps = min(min(lamps_found, preset.max_sources), (budget - min_budget) / lamp_size)
-  var splits = List<Split>()
-  for lamps in reverse 0..most_lamps + 1 {
-    lobes = min((budget - header_size - lamp_size * lamps) / lobe_size, max_lobes)
-    splits.push(Split { lamps, lobes })
-    if lobes == max_lobes { break }
-  }
-
-  splits
+  List.filled_by(most_lamps + 1, left_out => {
+    lamps = most_lamps - left_out
+    Split { lamps, lobes: min((budget - header_size - lamp_size * lamps) / lobe_size, max_lobes) }
+  })
 }
 
 // Returns the coarse sky without these lamps, which were found on the fine grid.

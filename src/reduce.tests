@@ -7,7 +7,8 @@ test "the ways to spend a budget" {
   expect splits(27, 5) == [Split { lamps: 0, lobes: 1 }]
   expect splits(54, 5)
     == [Split { lamps: 2, lobes: 1 }, Split { lamps: 1, lobes: 2 }, Split { lamps: 0, lobes: 4 }]
-  expect splits(Int.max_value(), 500) == [Split { lamps: 255, lobes: 32 }]
+  expect splits(Int.max_value(), 500)
+    == List.filled_by(256, i => Split { lamps: 255 - i, lobes: 32 })
 }
 
 // Three glows, a strong lamp on the seam, and a second lamp of the given brightness.
