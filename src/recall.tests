@@ -1,4 +1,4 @@
-import ./painting { disc, haze, is_close, paint, toward }
+import ./painting { degrees_between, disc, haze, is_close, paint, toward }
 import ./preset { Lamp, Lobe, Tint }
 import ./units { Totals }
 
@@ -87,6 +87,24 @@ test "a lamp is drawn where a plain painting puts it" {
   expected = paint(256, at => Rgb { red: disc(at, axis, 20.0) }).coarsened(16)
   lamp = (Disc { axis, radius: 20.0.to_radians() }, expected.total())
   expect expected.misplaced_in(draw(Preset.of(Totals.of(lamp.1), [lamp], []), 16)) < 0.02
+}
+
+// A cell that's well inside the disc has its radiance, none has more, and those outside are dark.
+fn expect_even_disc(lamp: Lamp, rows: Size) {
+  totals = Totals { exponent: 0, units: [1, 0, 0] }
+  sky = draw(Preset { totals, lamps: [lamp], lobes: [] }, rows)
+  (shape, cell_size) = (lamp.disc(), 180.0 / F64(rows))
+  for cell in 0..sky.light.size {
+    level = sky.radiance(cell).red * shape.area()
+    inside = shape.radius.to_degrees() - degrees_between(sky.grid.center(cell), shape.axis)
+    expect level < 1.01
+    if inside > cell_size { expect level > 0.99 }
+    if inside < -cell_size { expect level == 0.0 }
+  }
+}
+
+test "a lamp has no stripes" {
+  expect_even_disc(Lamp { azimuth: 0, depth: 32_768, size: 3700, tint: white }, 128)
 }
 
 test "a lobe is drawn where a plain painting puts it" {
