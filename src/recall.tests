@@ -107,6 +107,11 @@ test "a lamp has no stripes" {
   expect_even_disc(Lamp { azimuth: 0, depth: 32_768, size: 3700, tint: white }, 128)
 }
 
+test "any lamp is evenly bright" (azimuth: u16, depth: u16, size: u16, rows: DrawnRows) {
+  set_time_limit(120s)
+  expect_even_disc(Lamp { azimuth, depth, size, tint: white }, rows)
+}
+
 test "a lobe is drawn where a plain painting puts it" {
   axis = toward(0.0, 30.0)
   expected = paint(16, at => Rgb { red: 1.0, blue: 3.0 } * haze(at, axis, 4.0))
