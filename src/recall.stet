@@ -8,7 +8,8 @@ import ./sphere { Rgb }
 import ./units
 
 // A disc is drawn in level slices, at least this many in all and this many for each row of cells.
-const min_slices = 32
+// Its outline may be off by half a slice, which changes its area by under 1%.
+const min_slices = 128
 const slices_per_row = 4
 
 // Each source is scaled by what it comes to on this grid, so any grid gets all of its light.
@@ -102,19 +103,43 @@ fn disc_footprint(disc: Disc, grid: Grid) -> List<(Int, F64)> {
   for slice in 0..slices {
     invariant are_on(grid, pieces)
 
-    depth = top + (F64(slice) + 0.5) * thickness
-    row = floor(depth * F64(grid.rows), 0, grid.rows - 1)
-    column_area =
-      sky.band_area(depth - thickness / 2.0, depth + thickness / 2.0) / F64(grid.columns)
-    reach = half_width(disc.radius, middle, sky.elevation_at(depth)) * columns_per_radian
-    (left, right) = (center - reach, center + reach)
-    for column in floor(left, -grid.columns, grid.columns)..=floor(right, 0, 2 * grid.columns) {
+    (upper, lower) = (top + F64(slice) * thickness, top + F64(slice + 1) * thickness)
+    elevation = sky.elevation_at((upper + lower) / 2.0)
+    reach = half_width(disc.radius, middle, elevation) * columns_per_radian
+    add_slice(edit pieces, grid, upper, lower, center - reach, center + reach)
+  }
+
+  pieces
+}
+
+// Shares a slice among the cells that it overlaps. Its upper and lower edges are depths, and its
+// ends are in columns.
+fn add_slice(
+  edit pieces: List<(Int, F64)>,
+  grid: Grid,
+  upper: F64,
+  lower: F64,
+  left: F64,
+  right: F64,
+) {
+  proved require are_on(grid, pieces)
+  claim never panics except [floor]
+  claim are_on(grid, pieces)
+
+  rows = F64(grid.rows)
+  last_row = min(floor(lower * rows, 0, grid.rows), grid.rows - 1)  // It may end at the nadir.
+  for row in floor(upper * rows, 0, grid.rows - 1)..last_row + 1 {
+    invariant are_on(grid, pieces)
+
+    band = sky.band_area(max(upper, F64(row) / rows), min(lower, F64(row + 1) / rows))
+    column_area = band / F64(grid.columns)
+    for column in floor(left, -grid.columns, grid.columns)..floor(right, 0, 2 * grid.columns) + 1 {
+      invariant are_on(grid, pieces)
+
       covered = max(min(right, F64(column + 1)) - max(left, F64(column)), 0.0)
       pieces.push((grid.cell_at(row, column), covered * column_area))
     }
   }
-
-  pieces
 }
 
 spec fn are_on(grid: Grid, pieces: [(Int, F64)]) -> Bool {

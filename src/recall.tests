@@ -107,6 +107,10 @@ test "a lamp has no stripes" {
   expect_even_disc(Lamp { azimuth: 0, depth: 32_768, size: 3700, tint: white }, 128)
 }
 
+test "a lamp whose edge is almost level isn't drawn too large" {
+  expect_even_disc(Lamp { azimuth: 0, depth: 211, size: 65_171, tint: white }, 3)
+}
+
 test "any lamp is evenly bright" (azimuth: u16, depth: u16, size: u16, rows: DrawnRows) {
   set_time_limit(120s)
   expect_even_disc(Lamp { azimuth, depth, size, tint: white }, rows)
