@@ -36,3 +36,6 @@ for name in soft_link hard_link; do
   expect_text err 'would overwrite the picture'
 done
 cmp picture original
+
+ln -s loop loop
+expect_exit 3 "$PROGRAM" reduce picture --preset loop --ball ball
