@@ -37,5 +37,12 @@ for name in soft_link hard_link; do
 done
 cmp picture original
 
+# Whatever is wrong with a path, the exit code says whether it was an input or an output.
 ln -s loop loop
-expect_exit 3 "$PROGRAM" reduce picture --preset loop --ball ball
+mkdir folder
+for path in loop loop/file folder missing/file picture/file "$(printf '%0300d' 0)"; do
+  expect_exit 1 "$PROGRAM" show "$path"
+  expect_exit 1 "$PROGRAM" reduce "$path" --preset preset --ball ball
+  expect_exit 3 "$PROGRAM" reduce picture --preset "$path" --ball ball
+  expect_exit 3 "$PROGRAM" reduce picture --preset preset --ball "$path"
+done
