@@ -42,10 +42,10 @@ fn reduce_picture(picture: cli.File, options: Options) {
     any io.is_same_file(first, second) returned false { first == picture.path() and second == path }
   }
 
+  sky = read_sky(picture)
   refuse_same_file(picture, options.preset, "--preset would overwrite the picture")
   refuse_same_file(picture, options.ball, "--ball would overwrite the picture")
   refuse_same_file(options.preset, options.ball, one_output)
-  sky = read_sky(picture)
   reduction = reduce.reduce(sky, options.budget)
   file = preset_file.encode(reduction.preset)
   save(options.preset, file)
@@ -78,9 +78,10 @@ fn read_sky(file: cli.File) -> Sky {
   }
 }
 
+// The picture has been read by now, so a path that can't be looked up is an output's.
 fn refuse_same_file(first: cli.File, second: cli.File, message: Str) {
   is_same = io.is_same_file(first.path(), second.path()) catch e {
-    fail Failure.bad_input(e.unquoted())
+    fail Failure.write_failed(e.unquoted())
   }
 
   if is_same { fail Failure.bad_options(message) }
