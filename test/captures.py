@@ -131,11 +131,13 @@ def check(save, width, lamp_azimuth, budget):
         assert abs(radius - 2) < 0.1, lamps
 
 
-def check_odd_picture(seed):
+def check_odd_picture(seed, is_slow):
     """Tries a valid picture that no camera would take: any shape, any range, and noise."""
     rng = random.Random(seed)
     width, height = rng.choice([1, 2, 17, 64, 200]), rng.choice([1, 3, 33, 100, 200, 600])
     budget = rng.choice([27, 39, 64, 256, 400, 5000, 2**63 - 1])
+    if (budget > 400) != is_slow:
+        return
     print("odd picture", seed, width, height, budget)
     low, high = sorted(rng.choice([-149, 127, rng.randint(-149, 127), 0, 8]) for _ in range(2))
 
@@ -151,21 +153,12 @@ def check_odd_picture(seed):
     reduce_and_check(save_pfm, rows, budget)
 
 
-def check_more_lamps_than_a_preset_holds():
-    dark, lit = (128, 128, 128, 110), (250, 200, 100, 140)
-    rows = [
-        [lit if x % 8 == 0 and y % 4 == 0 and 44 <= y < 84 else dark for x in range(256)]
-        for y in range(128)
-    ]
-    assert len(reduce_and_check(save_radiance, rows, 5000)) == 255
-
-
-check(save_radiance, 1024, 0, 27)
-check(save_radiance, 1024, 0, 39)
-check(save_radiance, 1500, 359, 256)
-check(save_pfm, 1500, 1, 100_000)
-check(save_pfm, 700, 200, 64)
-check(save_radiance, 16384, 0, 256)
-check_more_lamps_than_a_preset_holds()
-for seed in range(60):
-    check_odd_picture(seed)
+if __name__ == "__main__":
+    check(save_radiance, 1024, 0, 27)
+    check(save_radiance, 1024, 0, 39)
+    check(save_radiance, 1500, 359, 256)
+    check(save_pfm, 1500, 1, 100_000)
+    check(save_pfm, 700, 200, 64)
+    check(save_radiance, 16384, 0, 256)
+    for seed in range(60):
+        check_odd_picture(seed, is_slow=False)  # slow/large_budgets.py has the rest.
