@@ -10,7 +10,16 @@
 - **What is one source?** A connected patch that's at least a tenth as bright as its peak. The seam
   never divides one. But on the seam as anywhere else, a window with dark bars is a lamp for each
   pane, a hot spot that's over 10 times as bright as the rest of its lamp can be a lamp of its own,
-  and a long, thin tube may stay in the glow.
+  and a long, thin tube may stay in the glow. So a heavily mottled source, such as a window behind
+  leaves, can be several lamps. Joining all that touch would make it one, but would also merge the
+  sun into a bright cloud around it.
+- **Should a clear source always be a lamp?** It's one only if that misplaces less light, so a window
+  of 80 by 40 degrees becomes lobes at the default budget. Keeping every lamp that fits would give
+  the crew a fixture for it, with 28% of the light misplaced and not 10%.
+- **Must a turned picture give the same preset?** The background and the lobes are worked out on
+  grids that turn with the picture. So the glow differs a little, a lamp that's barely worth its
+  bytes or barely stands out may come or go, and an exact tie may go either way. Turning each
+  picture to face its brightest point first would remove most of that.
 
 ## Rules that must always hold
 1. The red, green and blue that I get back from a preset add up to the picture's totals, to the unit.

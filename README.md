@@ -39,15 +39,17 @@ file is held in memory.
   the measured red, green and blue. Each of those is the sum of the grid's cells, rounded to the
   nearest unit, in the unit that gives the largest nine digits. That sum is within two parts in a
   billion of the exact one, if it's between 1e-14 and 1e45 and no cell is negative. Turning pixels
-  into cells is only tested.
+  into cells, and that the command saves these very bytes, are only tested.
 - **No negative light.** No source of any preset has a negative amount, and no direction gets
   negative light when any preset is drawn on any grid. That it's never NaN is only tested.
 - **The seam.** A cell's neighbors are just the cells that touch it once the picture's edges are
   joined. A lamp's patch takes in every neighbor that's free and bright enough, so it never stops at
-  the seam. Which patches become lamps is only tested.
+  the seam. The background that brightness is measured against, and which patches become lamps,
+  are only tested.
 - **No cell is in two lamps,** or twice in one.
 - **The budget.** An encoded preset is never larger than its budget, and decodes to the same preset.
-  The mixes to choose from include every number of lamps that fits, each with as many lobes as fit.
+  The mixes to choose from include every number of lamps that fits, each with as many lobes as fit,
+  up to 255 lamps and 32 lobes.
 - **The picture.** Nothing is saved to a path until it has been found not to be the picture, and
   files are changed in no other way. Another program could still move a link after that check.
 - **No crashes.** No bytes can crash the reading of a picture, or the decoding or listing of a
@@ -66,13 +68,16 @@ These are facts about floats that aren't proved. If one were false, `reduce` wou
 
 ## What's only tested
 - That those checks pass. They're tried on generated scenes, and on pictures of odd shapes whose
-  values span a float's whole range, with budgets from the least to the largest.
+  values span a float's whole range, with budgets from the least to the largest. Those with room for
+  hundreds of lamps are in slow/large_budgets.py, which is run by hand.
 - Measuring the picture. The totals are compared, to the unit, with a separate program's, on
   pictures of up to 16384 by 8192. Each unit is compared with its power of ten.
 - That a lamp's light is taken out of the glow in the directions that it came from.
-- That a preset, when it's drawn, has all of its light.
+- That a preset, when it's drawn, has all of its light, and that its lamps are even to 1%.
 - That a disc, a short tube or an uneven lamp across the seam or over a pole is one lamp, and that
   a scene of windows and other lamps on a textured background has the same lamps when it's turned.
   The turns are multiples of 11.25 degrees, which is the grid that the background is estimated on.
+- That a wide, even source is one whole lamp or none, that lamps with a dim gap are each found, and
+  that a hot pixel doesn't cut a lamp short.
 - The fit of the lobes, the division of the budget, the listing and the test ball.
 - That damaged files are refused with a reason.
