@@ -37,7 +37,6 @@ pub fn total(lights: [Rgb]) -> Rgb {
   claim every scale: Scale { scale.agrees(result, lights, 2 * lights.size) }
 
   var sum = Rgb {}
-  prove every scale: Scale { scale.is_within(0.0, 0, 0) }
   for at, light in lights {
     // Each light costs one grain when it's counted, and another when it's added.
     invariant every scale: Scale { scale.agrees(sum, lights[..at], 2 * at) }

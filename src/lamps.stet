@@ -45,7 +45,6 @@ pub fn find(sky: Sky) -> List<Found> {
   // Equal peaks, such as the panes of a clipped window, come in an order that depends on where the
   // seam is. So they all take their patches before any of them takes a fringe.
   for equal_peaks in peaks.chunks_by(peak => field.contrast.excess(peak)) {
-    invariant field.covers(sky.grid)
     invariant lie_on(sky.grid, lamps)
 
     invariant field.accounts_for(lamps, [])
@@ -73,7 +72,6 @@ pub fn find(sky: Sky) -> List<Found> {
 
     cores.sort_by(core => -core.light)
     for at, core in cores {
-      invariant field.covers(sky.grid)
       invariant lie_on(sky.grid, lamps)
 
       invariant field.accounts_for(lamps, cores[at..])

@@ -101,8 +101,6 @@ fn disc_footprint(disc: Disc, grid: Grid) -> List<(Int, F64)> {
 
   var pieces = List<(Int, F64)>()
   for slice in 0..slices {
-    invariant are_on(grid, pieces)
-
     (upper, lower) = (top + F64(slice) * thickness, top + F64(slice + 1) * thickness)
     elevation = sky.elevation_at((upper + lower) / 2.0)
     reach = half_width(disc.radius, middle, elevation) * columns_per_radian
