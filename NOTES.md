@@ -1,25 +1,7 @@
 # Notes
 
 ## Open questions about the spec
-- **What is a whole unit of light?** A picture's numbers have no fixed scale, so no one unit suits
-  them all. A color's total is the sum of each pixel's value times its solid angle in steradians.
-  The unit is the power of ten that gives the largest total nine digits, and each total is rounded
-  to it once. The preset records the unit.
-- **Which pictures?** Latitude-longitude panoramas, as Radiance (.hdr) or PFM files.
-- **How small is the budget?** The user chooses, and the default is 256 bytes for the whole file.
-- **What is one source?** A connected patch that's at least a tenth as bright as its peak. The seam
-  never divides one. But on the seam as anywhere else, a window with dark bars is a lamp for each
-  pane, a hot spot that's over 10 times as bright as the rest of its lamp can be a lamp of its own,
-  and a long, thin tube may stay in the glow. So a heavily mottled source, such as a window behind
-  leaves, can be several lamps. Joining all that touch would make it one, but would also merge the
-  sun into a bright cloud around it.
-- **Should a clear source always be a lamp?** It's one only if that misplaces less light, so a window
-  of 80 by 40 degrees becomes lobes at the default budget. Keeping every lamp that fits would give
-  the crew a fixture for it, with 28% of the light misplaced and not 10%.
-- **Must a turned picture give the same preset?** The background and the lobes are worked out on
-  grids that turn with the picture. So the glow differs a little, a lamp that's barely worth its
-  bytes or barely stands out may come or go, and an exact tie may go either way. Turning each
-  picture to face its brightest point first would remove most of that.
+None.
 
 ## Rules that must always hold
 1. The red, green and blue that I get back from a preset add up to the picture's totals, to the unit.
@@ -30,6 +12,11 @@
 6. My picture is never overwritten.
 
 ## Other rules
+- A color's total is the sum of each pixel's value times its solid angle in steradians. The unit is
+  the power of ten that gives the largest total nine digits, and each total is rounded to it once.
+  The preset records the unit.
+- A picture is a latitude-longitude panorama, as a Radiance (.hdr) or PFM file.
+- The user chooses the budget, and the default is 256 bytes for the whole file.
 - A picture of any shape is taken to cover the whole sphere, with the zenith along its top edge.
 - Pixels count as they're stored. Radiance's EXPOSURE and COLORCORR lines are ignored, and a color is
   its mantissa times 2 ^ (exponent - 136), with no half added.
@@ -37,6 +24,17 @@
   encoding.
 - A PFM file is refused if a pixel is negative, infinite or not a number. Only the sign of its scale
   is used.
+- One source is a connected patch that's at least a tenth as bright as its peak. On the seam as
+  anywhere else, that has these limits:
+  - A window with dark bars is a lamp for each pane.
+  - A hot spot that's over 10 times as bright as the rest of its lamp can be a lamp of its own.
+  - A lamp can go to the glow if its hot spot has more light than the rest of it.
+  - A heavily mottled source, such as a window behind leaves, can be several lamps.
+  - A long, thin tube may stay in the glow.
+- A source is a lamp only if that misplaces less light, so a window of 80 by 40 degrees becomes lobes
+  at the default budget.
+- A turned picture needn't give the same preset: the glow differs a little, a marginal lamp may come
+  or go, and a tie may go either way. Its totals are kept, and the seam never divides a lamp.
 - A lamp's peak is over 6 times as bright as the background around it, it has at least 0.2% of the
   picture's light, and its radius is at most 45 degrees. It takes only the light above the background.
 - If a patch is on average under a fifth as bright as its peak, the peak is a hot spot, and the patch
