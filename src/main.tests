@@ -61,6 +61,20 @@ test "reduce writes a preset with the picture's totals" with scenarios {
   })
 }
 
+test "show refuses a preset from reduce if a bit of its lobe's direction flips" with scenarios {
+  with_tool(() => {
+    write_file("in", even_picture)
+    expect run_command("reduce in --preset set --ball ball").exit_code == 0
+    var file = read_file_bytes("set") else panic("the preset was saved")
+    file[preset_file.header_size] ^= 0x80  // half a turn
+    write_file("set", file)
+    expect run_command("show set") == CommandResult {
+      exit_code: 1,
+      stderr: "setlight: set: the preset is damaged, and doesn't match its checksum\n",
+    }
+  })
+}
+
 test "a picture that can't be used is refused, and nothing is written" with scenarios {
   (contents, reason) = each(
     ("GIF89a", "this isn't a Radiance (.hdr) or PFM picture"),
