@@ -124,3 +124,28 @@ pub fn reads_back(original: Preset) -> Bool {
 
   decode(encode(original)) == original
 }
+
+// Nothing calls this. Its claim is the proof that a change to any one byte is noticed.
+pub fn refuses_changed_byte(original: Preset, at: Size, byte: u8) -> Bool {
+  claim result
+
+  var file = encode(original)
+  if at >= file.size or file[at] == byte { return true }
+  file[at] = byte
+  is_refused(file)
+}
+
+// Nor this, which proves the same of a preset that's cut short or lengthened.
+pub fn refuses_changed_size(original: Preset, changed: [u8]) -> Bool {
+  claim result
+
+  file = encode(original)
+  is_cut_or_lengthened =
+    changed.size != file.size and (file.starts_with(changed) or changed.starts_with(file))
+  not is_cut_or_lengthened or is_refused(changed)
+}
+
+fn is_refused(file: [u8]) -> Bool {
+  _ = decode(file) catch _ { return true }
+  false
+}
