@@ -7,8 +7,11 @@ None.
 1. The red, green and blue that I get back from a preset add up to the picture's totals, to the unit.
 2. No direction ever gets negative light.
 3. A lamp that lies across the picture's seam is one lamp.
-4. A preset is never larger than my budget.
-5. A damaged picture or preset is refused with a reason, and never crashes the command.
+4. A preset, with its checksum, is never larger than my budget.
+5. A damaged picture or preset is refused with a reason, and never crashes the command. For a preset
+   that `reduce` writes, that covers any one changed byte, including the version, and being cut
+   short or lengthened. Pictures and version 1 presets have no checksum, so a value that's changed
+   to another valid one isn't noticed there.
 6. My picture is never overwritten.
 
 ## Other rules
@@ -52,5 +55,7 @@ None.
   degrees. The light of a lamp that's left out goes into the glow. There's always room for one lobe.
 - A preset has at most 255 lamps and 32 lobes, and stops adding lobes once they fit to 0.5%, so it may
   be smaller than its budget. A black picture's preset has no sources.
+- `show` checks a preset's version, its size, its checksum and that its light has a source, in that
+  order, and gives the first reason that it finds. Only a wrong checksum is called "damaged".
 - `reduce` refuses to write both outputs to one file. It saves the preset first, which stays if the
   ball then can't be saved.

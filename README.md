@@ -9,9 +9,9 @@ is a sum of broad lobes, which are positive everywhere.
     tmp/setlight show set.light
 
 The picture is a latitude-longitude panorama, as a Radiance (.hdr) or PFM file. The budget is the
-most bytes that the preset may take: 256 by default, and at least 27. The header takes 18, a lamp
-12 and a lobe 9, and the program chooses the mix that misplaces the least light. For a sunny field
-with the sun on the seam, `reduce` prints this, and `show` prints all but the last line:
+most bytes that the preset may take: 256 by default, and at least 31. The header takes 18, a lamp
+12, a lobe 9 and the checksum 4, and the program chooses the mix that misplaces the least light. For
+a sunny field with the sun on the seam, `reduce` prints this, and `show` prints all but the last line:
 
     source     azimuth elevation    radius sharpness        red      green       blue
     lamp 1        0.08     32.02      0.31         -   50396125   42846532   32690390
@@ -20,11 +20,13 @@ with the sun on the seam, `reduce` prints this, and `show` prints all but the la
     lobe 3        0.00     30.00         -     63.50    3294907    3028874    3213733
     total                                             104293945  107753602  111303457
     One unit is 1e-7 of a pixel value times a steradian.
-    The preset takes 57 of 64 bytes, and misplaces 17.1% of the light.
+    The preset takes 61 of 64 bytes, and misplaces 17.1% of the light.
 
 Angles are in degrees, with azimuth measured from the picture's left edge. A lobe's brightness is
 proportional to exp(sharpness × cos(angle from its axis)). The preset's bytes are described in
-src/preset_file.stet.
+src/preset_file.stet. `reduce` writes version 2, which ends with a CRC-32, and `show` refuses one
+that doesn't match it. Version 1 presets still open, but they have no checksum, so damage to one can
+go unnoticed.
 
 ball.png has the photograph on the left and the preset on the right, at one exposure. The ball is
 matte in the top row and mirrored in the bottom one, and the camera faces the middle of the picture.
@@ -47,9 +49,12 @@ file is held in memory.
   the seam. The background that brightness is measured against, and which patches become lamps,
   are only tested.
 - **No cell is in two lamps,** or twice in one.
-- **The budget.** An encoded preset is never larger than its budget, and decodes to the same preset.
+- **The budget.** An encoded preset, with its checksum, is never larger than its budget, and decodes
+  to the same preset.
   The mixes to choose from include every number of lamps that fits, each with as many lobes as fit,
   up to 255 lamps and 32 lobes.
+- **Damaged presets.** An encoded preset is refused if any one of its bytes is changed, including
+  the version, or if it's cut short or lengthened. Which reason is given is only tested.
 - **The picture.** Nothing is saved to a path until it has been found not to be the picture, and
   files are changed in no other way. Another program could still move a link after that check.
 - **No crashes.** No bytes can crash the reading of a picture, or the decoding or listing of a
@@ -80,4 +85,4 @@ These are facts about floats that aren't proved. If one were false, `reduce` wou
 - That a wide, even source is one whole lamp or none, that lamps with a dim gap are each found, and
   that a hot pixel doesn't cut a lamp short.
 - The fit of the lobes, the division of the budget, the listing and the test ball.
-- That damaged files are refused with a reason.
+- That damaged pictures are refused with a reason, and that version 1 presets open.

@@ -37,7 +37,7 @@ test "the mirror shows what's behind the camera in its middle, and what's to the
 
 test "the matte ball looks the same under a photograph and its preset" {
   sky = stage()
-  pixels = comparison_pixels(sky, reduce.reduce(sky, 64).preset)
+  pixels = comparison_pixels(sky, reduce.reduce(sky, 68).preset)
   var worst = 0
   for row in pixels[..2 * tile_size * tile_size].chunks(2 * tile_size) {
     for x in 0..tile_size {

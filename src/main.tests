@@ -10,7 +10,7 @@ const handmade_preset: List<u8> = concat([
   [128, 170, 64, 1, 0, 1, 0, 9, 0],
 ])
 
-test "show lists a preset" with scenarios {
+test "show lists a version 1 preset" with scenarios {
   expected = """
     source     azimuth elevation    radius sharpness        red      green       blue
     lamp 1       90.00     45.00      5.63         -        900          5          0
@@ -23,6 +23,36 @@ test "show lists a preset" with scenarios {
   with_tool(() => {
     write_file("set.light", handmade_preset)
     expect run_command("show set.light") == CommandResult { stdout: expected }
+  })
+}
+
+test "show checks a version 2 preset, and lists it as it would version 1" with scenarios {
+  sources: List<u8> = concat([
+    [0, 0x10, 0x27, 0, 0, 0x28, 0x0a, 0, 0, 74, 0, 0, 0, 1, 1],
+    [0, 0x40, 0, 0x40, 0, 2, 3, 0, 1, 0, 0, 0],
+    [64, 100, 64, 1, 0, 1, 0, 9, 0],
+  ])
+  listed = """
+    source     azimuth elevation    radius sharpness        red      green       blue
+    lamp 1       90.00     45.00      0.70         -       9000       1300          0
+    lobe 1       90.00     19.41         -      4.00       1000       1300         74
+    total                                                 10000       2600         74
+    One unit is 1e0 of a pixel value times a steradian.
+
+    """
+
+  with_tool(() => {
+    write_file("set", concat([['S', 'L', 1], sources]))
+    expect run_command("show set") == CommandResult { stdout: listed }
+    var file = concat([['S', 'L', 2], sources, [0x61, 0x05, 0x46, 0x71]])
+    write_file("set", file)
+    expect run_command("show set") == CommandResult { stdout: listed }
+    file[19] = 0x60  // the lamp's azimuth
+    write_file("set", file)
+    expect run_command("show set") == CommandResult {
+      exit_code: 1,
+      stderr: "setlight: set: the preset is damaged, and doesn't match its checksum\n",
+    }
   })
 }
 
@@ -52,10 +82,10 @@ test "reduce writes a preset with the picture's totals" with scenarios {
 
   with_tool(() => {
     write_file("in", even_picture)
-    summary = "The preset takes 27 of 256 bytes, and misplaces 0.0% of the light.\n"
+    summary = "The preset takes 31 of 256 bytes, and misplaces 0.0% of the light.\n"
     expect run_command("reduce in --preset set --ball ball")
       == CommandResult { stdout: listed + summary }
-    expect read_file_bytes("set")?.size == 27
+    expect read_file_bytes("set")?.size == 31
     expect read_file_bytes("ball") is some([0x89, 'P', 'N', 'G', ..])
     expect run_command("show set") == CommandResult { stdout: listed }
   })
@@ -92,8 +122,8 @@ test "a picture that can't be used is refused, and nothing is written" with scen
 
 test "a budget that's too small is refused" with scenarios {
   with_tool(() => {
-    refused = run_command("reduce in --preset set --ball ball --budget 26")
-    expect refused.exit_code == 2 and refused.stderr.contains("has to be at least 27")
+    refused = run_command("reduce in --preset set --ball ball --budget 30")
+    expect refused.exit_code == 2 and refused.stderr.contains("has to be at least 31")
   })
 }
 

@@ -1,36 +1,49 @@
 // A preset's bytes. Numbers are little-endian, and preset.stet says what they mean.
 //
-//   header, 18 bytes   "SL", the version (1), the unit's exponent (i8), the red, green and blue
+//   header, 18 bytes   "SL", the version (2), the unit's exponent (i8), the red, green and blue
 //                      totals (u32), the number of lamps (u8), the number of lobes (u8)
 //   each lamp, 12      azimuth, depth, size, red, green, blue (u16)
 //   each lobe, 9       azimuth, depth, focus (u8), red, green, blue (u16)
+//   checksum, 4        the CRC-32 (PNG's) of all the bytes before it
+//
+// Version 1 is the same without the checksum. It's read, but never written.
+import crc
 import ./preset { Lamp, Lobe, Preset, Tint }
 import ./units { Totals }
 
 pub const header_size = 18
 pub const lamp_size = 12
 pub const lobe_size = 9
+pub const checksum_size = 4
 
-const signature: [u8; 3] = ['S', 'L', 1]
+const signature: [u8; 3] = ['S', 'L', 2]
+const version_1_signature: [u8; 3] = ['S', 'L', 1]
 
-pub type Damaged = not_a_preset | wrong_size | light_without_source
+pub type Damaged = not_a_preset | wrong_size | wrong_checksum | light_without_source
 
 Damaged is Shown {
   fn text(self) -> LogLine {
     match self {
       :not_a_preset => "this isn't a lighting preset, or is from another version"
       :wrong_size => "the preset is cut short, or has more data after its end"
+      :wrong_checksum => "the preset is damaged, and doesn't match its checksum"
       :light_without_source => "the preset has light that no lamp or lobe gives off"
     }
   }
 }
 
+// The bytes that `encode` takes for this many sources.
+pub fn size_for(lamps: Size, lobes: Size) -> Int {
+  header_size + lamp_size * lamps + lobe_size * lobes + checksum_size
+}
+
 pub fn encode(preset: Preset) -> List<u8> {
-  claim result.size == header_size + lamp_size * preset.lamps.size + lobe_size * preset.lobes.size
-  claim describes(result, preset)
+  claim never panics
+  claim result.size == size_for(preset.lamps.size, preset.lobes.size)
+  claim result.starts_with(signature) and describes(result, preset)
 
   lobes_start = header_size + lamp_size * preset.lamps.size
-  var file = List.filled(lobes_start + lobe_size * preset.lobes.size, u8(0))
+  var file = List.filled(size_for(preset.lamps.size, preset.lobes.size), u8(0))
   file[..3].copy_from(signature)
   file[3] = u8.wrap(preset.totals.exponent)
   for channel in 0..3 {
@@ -56,6 +69,9 @@ pub fn encode(preset: Preset) -> List<u8> {
     store_tint(edit file, at + 3, lobe.tint)
   }
 
+  end = file.size - checksum_size
+  checksum = crc.crc32(0, file[..end])
+  file.store_le32(end, checksum)
   file
 }
 
@@ -69,11 +85,14 @@ pub fn decode(file: [u8]) -> Preset fails Damaged {
   claim never panics
   claim if succeeds { describes(file, result) }
 
-  if not file.starts_with(signature) { fail :not_a_preset }
+  has_checksum = file.starts_with(signature)
+  if not (has_checksum or file.starts_with(version_1_signature)) { fail :not_a_preset }
   if file.size < header_size { fail :wrong_size }
   (lamp_count, lobe_count) = (Int(file[16]), Int(file[17]))
   lobes_start = header_size + lamp_size * lamp_count
-  if file.size != lobes_start + lobe_size * lobe_count { fail :wrong_size }
+  end = lobes_start + lobe_size * lobe_count
+  if file.size != end + if has_checksum { checksum_size } else { 0 } { fail :wrong_size }
+  if has_checksum and file.load_le32(end) != crc.crc32(0, file[..end]) { fail :wrong_checksum }
 
   totals = totals_in(file)
   lamps = List.filled_by(lamp_count, i => lamp_at(file, header_size + lamp_size * i))
@@ -109,13 +128,21 @@ fn tint_at(file: [u8], at: Int) -> Tint {
 // Whether each part of a preset can be read from its place in the file.
 spec fn describes(file: [u8], preset: Preset) -> Bool {
   lobes_start = header_size + lamp_size * preset.lamps.size
-  file.size == lobes_start + lobe_size * preset.lobes.size
-    and file.starts_with(signature)
+  is_framed(file, lobes_start + lobe_size * preset.lobes.size)
     and totals_in(file) == preset.totals
     and file[16] == preset.lamps.size
     and file[17] == preset.lobes.size
     and every i, lamp in preset.lamps { lamp_at(file, header_size + lamp_size * i) == lamp }
     and every i, lobe in preset.lobes { lobe_at(file, lobes_start + lobe_size * i) == lobe }
+}
+
+// Whether the file has a known version, and just what that version puts after the sources' end.
+spec fn is_framed(file: [u8], end: Int) -> Bool {
+  if file.starts_with(signature) {
+    file.size == end + checksum_size and file.load_le32(end) == crc.crc32_of(0, file[..end])
+  } else {
+    file.starts_with(version_1_signature) and file.size == end
+  }
 }
 
 // Nothing calls this. Its claim is the proof that every preset survives being saved.
@@ -131,6 +158,8 @@ pub fn refuses_changed_byte(original: Preset, at: Size, byte: u8) -> Bool {
 
   var file = encode(original)
   if at >= file.size or file[at] == byte { return true }
+  spec checked = file[..file.size - checksum_size]
+  proof if at < checked.size { crc.crc32_shows_change(0, checked, at, byte) }
   file[at] = byte
   is_refused(file)
 }

@@ -6,7 +6,7 @@ import parallel
 import ./lamps { Found, lie_on }
 import ./lobes
 import ./preset { Preset }
-import ./preset_file { header_size, lamp_size, lobe_size }
+import ./preset_file { checksum_size, header_size, lamp_size, lobe_size }
 import ./recall
 import ./sky { Grid, Sky }
 import ./sphere { Channel, Rgb }
@@ -14,10 +14,10 @@ import ./units { Totals }
 import ./shapes { Glow }
 
 // There's always room for one lobe, to hold the light that no lamp does.
-pub const min_budget = header_size + lobe_size
+pub const min_budget = header_size + lobe_size + checksum_size
 
 pub type Budget = Int
-  where it >= min_budget, "has to be at least 27, which holds a header and one lobe"
+  where it >= min_budget, "has to be at least 31, which holds a header, one lobe and a checksum"
 
 // The glow is fitted, and presets are judged, on a grid with cells of 5.6 degrees.
 const coarse_rows = 32
@@ -86,13 +86,13 @@ fn splits(budget: Budget, lamps_found: Size) -> List<Split> {
   claim every split in result {
     split.lamps <= min(lamps_found, preset.max_sources)
       and 0 < split.lobes <= max_lobes
-      and header_size + lamp_size * split.lamps + lobe_size * split.lobes <= budget
+      and preset_file.size_for(split.lamps, split.lobes) <= budget
   }
 
   // No mix that fits is overlooked: its lamps are tried with at least as many lobes.
   claim every lamps in 0..=min(lamps_found, preset.max_sources) {
     every lobes in 1..=max_lobes {
-      if header_size + lamp_size * lamps + lobe_size * lobes <= budget {
+      if preset_file.size_for(lamps, lobes) <= budget {
         any split in result { split.lamps == lamps and split.lobes >= lobes }
       }
     }
@@ -101,7 +101,7 @@ fn splits(budget: Budget, lamps_found: Size) -> List<Split> {
   most_lamps = min(min(lamps_found, preset.max_sources), (budget - min_budget) / lamp_size)
   List.filled_by(most_lamps + 1, left_out => {
     lamps = most_lamps - left_out
-    Split { lamps, lobes: min((budget - header_size - lamp_size * lamps) / lobe_size, max_lobes) }
+    Split { lamps, lobes: min((budget - preset_file.size_for(lamps, 0)) / lobe_size, max_lobes) }
   })
 }
 

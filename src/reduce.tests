@@ -4,9 +4,11 @@ import ./scenes { Scene }
 import ./sphere { Rgb }
 
 test "the ways to spend a budget" {
-  expect splits(27, 5) == [Split { lamps: 0, lobes: 1 }]
-  expect splits(54, 5)
+  expect splits(31, 5) == [Split { lamps: 0, lobes: 1 }]
+  expect splits(58, 5)
     == [Split { lamps: 2, lobes: 1 }, Split { lamps: 1, lobes: 2 }, Split { lamps: 0, lobes: 4 }]
+  expect splits(57, 5)
+    == [Split { lamps: 2, lobes: 1 }, Split { lamps: 1, lobes: 2 }, Split { lamps: 0, lobes: 3 }]
   expect splits(Int.max_value(), 500)
     == List.filled_by(256, i => Split { lamps: 255 - i, lobes: 32 })
 }
@@ -24,7 +26,7 @@ fn room(second_lamp: F64) -> Sky {
 }
 
 test "a tight budget goes to a second lamp only if that's worth more than a lobe" {
-  budget = header_size + 2 * lamp_size + 2 * lobe_size
+  budget = header_size + 2 * lamp_size + 2 * lobe_size + checksum_size
   expect lamps.find(room(10.0)).size == 2
   faint = reduce(room(10.0), budget).preset
   strong = reduce(room(300.0), budget).preset
@@ -34,7 +36,7 @@ test "a tight budget goes to a second lamp only if that's worth more than a lobe
 }
 
 test "a larger budget misplaces less light" {
-  errors = [27, 39, 60, 90].map(budget => reduce(room(300.0), budget).misplaced)
+  errors = [31, 43, 64, 94].map(budget => reduce(room(300.0), budget).misplaced)
   expect errors.reversed().is_sorted() and errors[0] > 0.5 and errors[3] < 0.15
 }
 
@@ -42,7 +44,7 @@ test "a budget with room for everything doesn't force in a lamp that fits badly"
   set_time_limit(120s)
   axis = toward(0.0, 0.0)
   ring = paint(32, at => gray(1.0 + 1000.0 * (disc(at, axis, 30.0) - disc(at, axis, 20.0))))
-  expect reduce(ring, 318).misplaced <= reduce(ring, 317).misplaced
+  expect reduce(ring, 322).misplaced <= reduce(ring, 321).misplaced
 }
 
 test "a lamp in the dark needs no lobes, and a black picture needs nothing" {
@@ -51,7 +53,7 @@ test "a lamp in the dark needs no lobes, and a black picture needs nothing" {
     256,
   ).preset
   expect (lone.lamps.size, lone.lobes.size) == (1, 0)
-  expect preset_file.encode(reduce(Sky.dark(32), 256).preset).size == header_size
+  expect preset_file.encode(reduce(Sky.dark(32), 256).preset).size == header_size + checksum_size
 }
 
 test "in every direction, the lamps and what's left for the glow add up to the sky" (
@@ -87,7 +89,7 @@ test "a decoded lamp has its own light, and the glow has only the rest" {
   var sky = copy walls
   for cell, light in lamp.light { sky.light[cell] += light }
 
-  preset = preset_file.decode(preset_file.encode(reduce(sky, each(39, 256)).preset))
+  preset = preset_file.decode(preset_file.encode(reduce(sky, each(43, 256)).preset))
   unit = 10.0.powi(preset.totals.exponent)
   for channel in 0..3 {
     [from_lamp, from_glow] = preset.amounts(channel) else panic("expected a lamp and a lobe")
@@ -96,7 +98,7 @@ test "a decoded lamp has its own light, and the glow has only the rest" {
   }
 }
 
-type SmallBudget = Int where min_budget <= it <= 50
+type SmallBudget = Int where min_budget <= it <= 54
 
 test "any sky keeps its totals and its budget" (
   spots: List<(u16, u8, i8)>,
@@ -127,7 +129,7 @@ fn expect_totals_and_budget_kept(sky: Sky, budget: Budget) {
 }
 
 // This has room for 10 lamps or 14 lobes. test/captures.py tries the budgets that take longer.
-type FairBudget = Int where min_budget <= it <= 150
+type FairBudget = Int where min_budget <= it <= 154
 type Doublings = Int where 0 <= it <= 2
 
 test "so does any scene, at any exposure" (

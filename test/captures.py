@@ -87,6 +87,13 @@ def total_light(rows):
     return [math.fsum(row[color] * area for row, area in zip(sums, areas)) for color in range(3)]
 
 
+def check_preset(name, budget):
+    with open(name, "rb") as file:
+        preset = file.read()
+    assert len(preset) <= budget and preset.startswith(b"SL\x02")
+    assert zlib.crc32(preset[:-4]) == int.from_bytes(preset[-4:], "little")
+
+
 def check_png(name):
     with open(name, "rb") as file:
         rest = file.read()[8:]
@@ -106,7 +113,7 @@ def reduce_and_check(save, rows, budget):
     said = run("reduce", "picture", "--preset", "preset", "--ball", "ball", "--budget", str(budget))
     assert "NaN" not in said, said
     os.remove("picture")
-    assert os.path.getsize("preset") <= budget
+    check_preset("preset", budget)
     check_png("ball")
 
     lines = [line.split() for line in run("show", "preset").splitlines()]
@@ -125,7 +132,7 @@ def reduce_and_check(save, rows, budget):
 def check(save, width, lamp_azimuth, budget):
     print(save.__name__, width, lamp_azimuth, budget)
     lamps = reduce_and_check(save, capture(width, lamp_azimuth), budget)
-    assert len(lamps) == (0 if budget < 39 else 1), lamps
+    assert len(lamps) == (0 if budget < 43 else 1), lamps
     for azimuth, elevation, radius in lamps:
         assert degrees_between(toward(azimuth, elevation), toward(lamp_azimuth, 30)) < 0.1, lamps
         assert abs(radius - 2) < 0.1, lamps
@@ -135,8 +142,8 @@ def check_odd_picture(seed, is_slow):
     """Tries a valid picture that no camera would take: any shape, any range, and noise."""
     rng = random.Random(seed)
     width, height = rng.choice([1, 2, 17, 64, 200]), rng.choice([1, 3, 33, 100, 200, 600])
-    budget = rng.choice([27, 39, 64, 256, 400, 5000, 2**63 - 1])
-    if (budget > 400) != is_slow:
+    budget = rng.choice([31, 43, 68, 256, 404, 5000, 2**63 - 1])
+    if (budget > 404) != is_slow:
         return
     print("odd picture", seed, width, height, budget)
     low, high = sorted(rng.choice([-149, 127, rng.randint(-149, 127), 0, 8]) for _ in range(2))
@@ -154,11 +161,11 @@ def check_odd_picture(seed, is_slow):
 
 
 if __name__ == "__main__":
-    check(save_radiance, 1024, 0, 27)
-    check(save_radiance, 1024, 0, 39)
+    check(save_radiance, 1024, 0, 31)
+    check(save_radiance, 1024, 0, 43)
     check(save_radiance, 1500, 359, 256)
     check(save_pfm, 1500, 1, 100_000)
-    check(save_pfm, 700, 200, 64)
+    check(save_pfm, 700, 200, 68)
     check(save_radiance, 16384, 0, 256)
     for seed in range(60):
         check_odd_picture(seed, is_slow=False)  # slow/large_budgets.py has the rest.
