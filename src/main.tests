@@ -109,6 +109,7 @@ test "a picture that can't be used is refused, and nothing is written" with scen
   (contents, reason) = each(
     ("GIF89a", "this isn't a Radiance (.hdr) or PFM picture"),
     ("#?RADIANCE\n\n-Y 1 +X 1\nab", "the picture is cut short"),
+    ("Pf\r\n1 1\r\n-1.0\r\nAAA", "the picture is cut short"),
     ("Pf 1 1 1 \u{e9}ab", "the pixel at x=0, y=0 is negative, infinite or not a number"),
   )
 
@@ -117,6 +118,41 @@ test "a picture that can't be used is refused, and nothing is written" with scen
     expect run_command("reduce in --preset set --ball ball")
       == CommandResult { exit_code: 1, stderr: "setlight: in: {reason}\n" }
     expect read_file_bytes("set") is none and read_file_bytes("ball") is none
+  })
+}
+
+test "a PFM header may have CR LF line ends" with scenarios {
+  listed = """
+    source     azimuth elevation    radius sharpness        red      green       blue
+    lobe 1      180.00     -0.35         -      0.00  151782042  151782042  151782042
+    total                                             151782042  151782042  151782042
+    One unit is 1e-6 of a pixel value times a steradian.
+
+    """
+
+  with_tool(() => {
+    write_file("in", "Pf\r\n1 1\r\n-1.0\r\nAAAA")
+    summary = "The preset takes 31 of 31 bytes, and misplaces 0.0% of the light.\n"
+    expect run_command("reduce in --preset set --ball ball --budget 31")
+      == CommandResult { stdout: listed + summary }
+    expect run_command("show set") == CommandResult { stdout: listed }
+  })
+}
+
+test "a picture gives the same preset with CR LF in its header as with LF" with scenarios {
+  (header, pixels) = each(
+    ("Pf\n2 1\n-1.0\n", "\nAAABBBB"),
+    ("#?RADIANCE\nFORMAT=32-bit_rle_rgbe\n\n-Y 1 +X 2\n", "\n\nAzBBBy"),
+  )
+
+  with_tool(() => {
+    write_file("unix", header + pixels)
+    write_file("windows", header.replace("\n", "\r\n") + pixels)
+    for name in ["unix", "windows"] {
+      expect run_command("reduce {name} --preset {name}.light --ball ball --budget 31").stderr == ""
+    }
+
+    expect read_file_bytes("windows.light") is some(file) and read_file_bytes("unix.light") == file
   })
 }
 
