@@ -25,6 +25,24 @@ test "a pixel may start with a byte that looks like a blank" {
   expect read("Pf\n1 1\n-1\n".bytes + ['\n', ' ', 0x80, 0x3f]).total().red > 4.0 * pi
 }
 
+test "the pixels are found exactly, whatever ends the header's lines or begins a pixel" {
+  ends = ["\n", "\r\n", "\r", " ", "\t"]
+  (first, second, last) = (ends[each(0..5)], ends[each(0..5)], ends[each(0..5)])
+  pixels = each("AAAA", "\nAAA", "\r\nAA", "\n\nAA", " AAA")
+  file = "Pf{first}1 1{second}-1.0{last}{pixels}"
+  if last == "\r\n" and first != "\r\n" {
+    expect read_header(file) fails :trailing_bytes  // The LF counts as a pixel's byte.
+  } else if first == "\r\n" and last == "\r" and pixels.starts_with("\n") {
+    expect read_header(file) fails :truncated  // The pixel's byte counts as the header's LF.
+  } else {
+    expect read_header(file).pixels == pixels.bytes
+    expect read_header(file + "A") fails :trailing_bytes
+    for size in 0..file.size {
+      expect read_header(file.bytes[..size]) fails :truncated | :bad_header
+    }
+  }
+}
+
 test "a pixel that isn't light is refused, with its position" {
   var values = List.filled(12, F32(1.0))
   values[3 + each(0..3)] = each(F32(-0.001), F32.infinity(), F32.nan())

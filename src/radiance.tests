@@ -72,6 +72,18 @@ test "a file that's cut short anywhere is refused" {
   for size in 0..file.size { expect read(file[..size]) fails :truncated | :bad_header }
 }
 
+test "the pixels are found exactly, whatever ends the header's lines or begins a pixel" {
+  var header = ""
+  for line in ["#?RADIANCE", "# a comment", "FORMAT=32-bit_rle_rgbe", "", "-Y 1 +X 1"] {
+    header += line + each("\n", "\r\n")
+  }
+
+  pixels = each("AAAA", "\nAAA", "\n\nAA", "\r\n\r\n")
+  expect read_header(header + pixels).pixels == pixels.bytes
+  expect read_header(header.replace("rgbe", "xyze") + pixels) fails :not_rgb
+  for size in 0..header.size { expect read_header(header.bytes[..size]) fails :bad_header }
+}
+
 test "each kind of damage is named" {
   expect read("#?RADIANCE\nFORMAT=32-bit_rle_xyze\n\n-Y 1 +X 1\nabcd") fails :not_rgb
   expect read(file_of("+Y 1 +X 1", "abcd")) fails :bad_orientation
