@@ -1,7 +1,8 @@
 # Notes
 
 ## Open questions about the spec
-None.
+- **Does the CR LF rule cover Radiance files?** The fault was reported for PFM, but the rule says
+  "a picture", so any line of a Radiance header may end with CR LF too.
 
 ## Rules that must always hold
 1. The red, green and blue that I get back from a preset add up to the picture's totals, to the unit.
@@ -13,6 +14,7 @@ None.
    short or lengthened. Pictures and version 1 presets have no checksum, so a value that's changed
    to another valid one isn't noticed there.
 6. My picture is never overwritten.
+7. A picture with CR LF in its header gives the same preset as with LF.
 
 ## Other rules
 - A color's total is the sum of each pixel's value times its solid angle in steradians. The unit is
@@ -27,6 +29,9 @@ None.
   encoding.
 - A PFM file is refused if a pixel is negative, infinite or not a number. Only the sign of its scale
   is used.
+- If CR LF follows both a PFM header's first word and its scale, the pixels begin after that last LF.
+  Otherwise they begin one blank after the scale, so a pixel may begin with a byte that looks like a
+  blank, and a header with CR LF after its scale but not its first word isn't taken for a CR LF one.
 - One source is a connected patch that's at least a tenth as bright as its peak. On the seam as
   anywhere else, that has these limits:
   - A window with dark bars is a lamp for each pane.

@@ -8,10 +8,11 @@ is a sum of broad lobes, which are positive everywhere.
     tmp/setlight reduce capture.hdr --preset set.light --ball ball.png --budget 64
     tmp/setlight show set.light
 
-The picture is a latitude-longitude panorama, as a Radiance (.hdr) or PFM file. The budget is the
-most bytes that the preset may take: 256 by default, and at least 31. The header takes 18, a lamp
-12, a lobe 9 and the checksum 4, and the program chooses the mix that misplaces the least light. For
-a sunny field with the sun on the seam, `reduce` prints this, and `show` prints all but the last line:
+The picture is a latitude-longitude panorama, as a Radiance (.hdr) or PFM file, whose header's
+lines may end with LF or CR LF. The budget is the most bytes that the preset may take: 256 by
+default, and at least 31. The header takes 18, a lamp 12, a lobe 9 and the checksum 4, and the
+program chooses the mix that misplaces the least light. For a sunny field with the sun on the seam,
+`reduce` prints this, and `show` prints all but the last line:
 
     source     azimuth elevation    radius sharpness        red      green       blue
     lamp 1        0.08     32.02      0.31         -   50396125   42846532   32690390
@@ -85,4 +86,5 @@ These are facts about floats that aren't proved. If one were false, `reduce` wou
 - That a wide, even source is one whole lamp or none, that lamps with a dim gap are each found, and
   that a hot pixel doesn't cut a lamp short.
 - The fit of the lobes, the division of the budget, the listing and the test ball.
+- That a header with CR LF line ends gives the same preset as with LF.
 - That damaged pictures are refused with a reason, and that version 1 presets open.

@@ -56,11 +56,14 @@ fn read_header(file: [u8]) -> Header fails Damaged {
     else => fail :bad_header
   }
 
+  has_cr_lf_lines = is_inside_cr_lf(file, at)
   width = parse_length(next_word(file, edit at))
   height = parse_length(next_word(file, edit at))
   order = next_word(file, edit at).to_float() else fail :bad_header
   if not (order < 0.0 or order > 0.0) { fail :bad_header }
 
+  // Unless the first line ended the same way, an LF after a CR here is the first pixel's byte.
+  if has_cr_lf_lines and is_inside_cr_lf(file, at) { at += 1 }
   pixels = file[at..]
   promised = i128(width * height) * pixel_size
   if pixels.size < promised { fail :truncated }
@@ -79,6 +82,10 @@ fn next_word(file: [u8], edit at: Size) -> [u8] fails Damaged {
   size = file[start..].find_in(blank) else fail :bad_header
   at = start + size + 1
   file[start..start + size]
+}
+
+fn is_inside_cr_lf(file: [u8], at: Size) -> Bool {
+  file.get(at - 1) == '\r' and file.get(at) == '\n'
 }
 
 fn parse_length(digits: [u8]) -> Length fails Damaged {

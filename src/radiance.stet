@@ -49,7 +49,7 @@ data Header { width: Length, height: Length, pixels: [u8] }
 fn read_header(file: [u8]) -> Header fails Damaged {
   claim never panics
 
-  (variables, some(rest)) = file.cut_bytes("\n\n") else fail :bad_header
+  (variables, rest) = cut_at_blank_line(file)
   for line in variables.split('\n') {
     if line.strip_prefix("FORMAT=") is some(format) and format.trim() != "32-bit_rle_rgbe" {
       fail :not_rgb
@@ -61,6 +61,16 @@ fn read_header(file: [u8]) -> Header fails Damaged {
   header = Header { width: parse_length(width), height: parse_length(height), pixels }
   if down != "-Y" or across != "+X" { fail :bad_orientation }
   header
+}
+
+// Returns what's before the first blank line and what's after it. Lines end with LF or CR LF.
+fn cut_at_blank_line(file: [u8]) -> ([u8], [u8]) fails Damaged {
+  var rest = file
+  loop {
+    (line, some(after)) = rest.cut('\n') else fail :bad_header
+    if line is [] | ['\r'] { return (file[..file.size - rest.size], after) }
+    rest = after
+  }
 }
 
 fn parse_length(digits: [u8]) -> Length fails Damaged {
