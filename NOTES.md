@@ -56,8 +56,9 @@
   light, or to either if they tie.
 - Lamps are found on a grid of at most 1024 by 512, so two with a gap of under about 0.7
   degrees may be taken as one.
-- The strongest lamps are kept, and how many is chosen to misplace the least light on a grid of 5.6
-  degrees. The light of a lamp that's left out goes into the glow. There's always room for one lobe.
+- The strongest lamps are kept. Every number of them that fits is tried, up to 255, and the one that
+  misplaces the least light on a grid of 5.6 degrees wins. The light of a lamp that's left out goes
+  into the glow. There's always room for one lobe.
 - A preset has at most 255 lamps and 32 lobes, and stops adding lobes once they fit to 0.5%, so it may
   be smaller than its budget. A black picture's preset has no sources.
 - `show` checks a preset's version, its size, its checksum and that its light has a source, in that

@@ -52,8 +52,9 @@ file is held in memory.
 - **No cell is in two lamps,** or twice in one.
 - **The budget.** An encoded preset, with its checksum, is never larger than its budget, and decodes
   to the same preset.
-  The mixes to choose from include every number of lamps that fits, each with as many lobes as fit,
-  up to 255 lamps and 32 lobes.
+- **The choice of lamps.** Of the lamps that are found, every number that fits is tried, up to 255,
+  and none of those presets misplaces less light than the one that's chosen. The mixes allow as many
+  lobes as fit, up to 32. Fitting the lobes, and measuring the misplaced light, are only tested.
 - **Damaged presets.** An encoded preset is refused if any one of its bytes is changed, including
   the version, or if it's cut short or lengthened. Which reason is given is only tested.
 - **The picture.** Nothing is saved to a path until it has been found not to be the picture, and
@@ -85,6 +86,8 @@ These are facts about floats that aren't proved. If one were false, `reduce` wou
   The turns are multiples of 11.25 degrees, which is the grid that the background is estimated on.
 - That a wide, even source is one whole lamp or none, that lamps with a dim gap are each found, and
   that a hot pixel doesn't cut a lamp short.
+- That 320 separate lamps are all found, and that 48 lamps in the dark are all kept. A preset with
+  all 255 is in slow/large_budgets.py.
 - The fit of the lobes, the division of the budget, the listing and the test ball.
 - That a header with CR LF line ends gives the same preset as with LF.
 - That damaged pictures are refused with a reason, and that version 1 presets open.

@@ -289,3 +289,12 @@ test "smooth or even light has no lamps" {
   expect find(paint(64, at => gray(1.0) + orange * haze(at, toward(0.0, 20.0), sharpness)))
     .is_empty()
 }
+
+test "more lamps are found than a preset can hold" {
+  var sky = Sky.dark(128)
+  for row in 44..84 by 4 {
+    for column in 0..256 by 8 { sky.light[sky.grid.cell_at(row, column)] = gray(1.0) }
+  }
+
+  expect find(sky).size == 320
+}

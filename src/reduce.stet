@@ -42,19 +42,33 @@ pub fn reduce(sky: Sky, budget: Budget) -> Reduction {
   claim result.preset.totals == Totals.of(sky.total())
   claim result.preset.totals.measures(sky.total())
   claim preset_file.encode(result.preset).size <= budget
+  claim every other in candidates(sky, budget) { not (other.misplaced < result.misplaced) }
+
+  tried = candidates(sky, budget)
+  tried.min_by(reduction => reduction.misplaced) else panic("there's always a split")
+}
+
+// Returns a preset for each way to divide the budget.
+fn candidates(sky: Sky, budget: Budget) -> List<Reduction> {
+  proved require sky.grid.rows % coarse_rows == 0
+
+  // Every number of the sky's lamps that fits beside one lobe is tried, up to 255.
+  claim every count in 0..=min(lamps.find(sky).size, 255) {
+    if preset_file.size_for(count, 1) <= budget {
+      any tried in result { tried.preset.lamps.size == count }
+    }
+  }
 
   totals = Totals.of(sky.total())
   coarse = sky.coarsened(coarse_rows)
   found = lamps.find(sky)
   ways = splits(budget, found.size)
   glows = fit_glows(ways, found, sky.grid, coarse)
-  tried = List.filled_by(ways.size, way => {
+  List.filled_by(ways.size, way => {
     discs = found[..ways[way].lamps].map(lamp => (lamp.disc, lamp.light))
     preset = Preset.of(totals, discs, glows[way])
     Reduction { preset, misplaced: coarse.misplaced_in(recall.draw(preset, coarse_rows)) }
   })
-
-  tried.min_by(reduction => reduction.misplaced) else panic("there's always a split")
 }
 
 // For each split, fits lobes to what its lamps leave.
