@@ -54,6 +54,8 @@ pub fn encode(preset: Preset) -> List<u8> {
   file[17] = u8(preset.lobes.size)
 
   for i, lamp in preset.lamps {
+    invariant file.starts_with(signature) and describes_first(file, preset, i, 0)
+
     at = header_size + lamp_size * i
     file.store_le16(at, lamp.azimuth)
     file.store_le16(at + 2, lamp.depth)
@@ -62,6 +64,8 @@ pub fn encode(preset: Preset) -> List<u8> {
   }
 
   for i, lobe in preset.lobes {
+    invariant file.starts_with(signature) and describes_first(file, preset, preset.lamps.size, i)
+
     at = lobes_start + lobe_size * i
     file[at] = lobe.azimuth
     file[at + 1] = lobe.depth
@@ -129,11 +133,21 @@ fn tint_at(file: [u8], at: Int) -> Tint {
 spec fn describes(file: [u8], preset: Preset) -> Bool {
   lobes_start = header_size + lamp_size * preset.lamps.size
   is_framed(file, lobes_start + lobe_size * preset.lobes.size)
-    and totals_in(file) == preset.totals
+    and describes_first(file, preset, preset.lamps.size, preset.lobes.size)
+}
+
+// The same for just the header, and this many of the lamps and lobes.
+spec fn describes_first(file: [u8], preset: Preset, lamps: Int, lobes: Int) -> Bool {
+  lobes_start = header_size + lamp_size * preset.lamps.size
+  totals_in(file) == preset.totals
     and file[16] == preset.lamps.size
     and file[17] == preset.lobes.size
-    and every i, lamp in preset.lamps { lamp_at(file, header_size + lamp_size * i) == lamp }
-    and every i, lobe in preset.lobes { lobe_at(file, lobes_start + lobe_size * i) == lobe }
+    and every i in 0..lamps {
+      lamp_at(file, header_size + lamp_size * i) == preset.lamps[i]
+    }
+    and every i in 0..lobes {
+      lobe_at(file, lobes_start + lobe_size * i) == preset.lobes[i]
+    }
 }
 
 // Whether the file has a known version, and just what that version puts after the sources' end.
