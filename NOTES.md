@@ -14,7 +14,8 @@
    short or lengthened. Pictures and version 1 presets have no checksum, so a value that's changed
    to another valid one isn't noticed there.
 6. My picture is never overwritten.
-7. A picture with CR LF in its header gives the same preset as with LF.
+7. A picture with CR LF in its header gives the same preset as with LF. A PFM header that mixes the
+   two is read by the rule below.
 
 ## Other rules
 - A color's total is the sum of each pixel's value times its solid angle in steradians. The unit is

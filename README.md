@@ -53,10 +53,12 @@ file is held in memory.
 - **The budget.** An encoded preset, with its checksum, is never larger than its budget, and decodes
   to the same preset.
 - **The choice of lamps.** Of the lamps that are found, every number that fits is tried, up to 255,
-  and none of those presets misplaces less light than the one that's chosen. The mixes allow as many
-  lobes as fit, up to 32. Fitting the lobes, and measuring the misplaced light, are only tested.
+  and none of those presets misplaces less light than the one that's chosen. The list of mixes for a
+  budget gives each as many lobes as fit, up to 32. How many lobes a preset then gets, their fit, and
+  measuring the misplaced light are only tested.
 - **Damaged presets.** An encoded preset is refused if any one of its bytes is changed, including
-  the version, or if it's cut short or lengthened. Which reason is given is only tested.
+  the version, or if it's cut short or lengthened. Which reason is given, and that `show` then
+  exits with 1 and lists nothing, are only tested.
 - **The picture.** Nothing is saved to a path until it has been found not to be the picture, and
   files are changed in no other way. Another program could still move a link after that check.
 - **No crashes.** No bytes can crash the reading of a picture, or the decoding or listing of a
