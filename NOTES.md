@@ -1,8 +1,11 @@
 # Notes
 
 ## Open questions about the spec
-- **Does the CR LF rule cover Radiance files?** The fault was reported for PFM, but the rule says
-  "a picture", so any line of a Radiance header may end with CR LF too.
+- **May a rig's lines be indented?** The ticket only says that blanks separate fields. Spaces and
+  tabs are allowed before and after a fixture's fields, and a line of nothing else is blank. But a
+  comment's `#` has to be its line's first byte, so an indented comment is refused.
+- **Which way does half a hundredth of a degree round?** Up, so a lamp that's 10.005 degrees from a
+  fixture is outside a reach of 10.
 
 ## Rules that must always hold
 1. The red, green and blue that I get back from a preset add up to the picture's totals, to the unit.
@@ -13,9 +16,13 @@
    that `reduce` writes, that covers any one changed byte, including the version, and being cut
    short or lengthened. Pictures and version 1 presets have no checksum, so a value that's changed
    to another valid one isn't noticed there.
-6. My picture is never overwritten.
-7. A picture with CR LF in its header gives the same preset as with LF. A PFM header that mixes the
-   two is read by the rule below.
+6. My picture is never overwritten, and `recall` never overwrites my preset or rig.
+7. A Radiance or PFM picture with CR LF in its header gives the same preset as with LF. A PFM header
+   that mixes the two is read by the rule below.
+8. No fixture is asked for more than its maximum, and the fixtures and the wall add up to the
+   preset's totals, to the unit.
+9. The wall's picture has the light that its line lists, within a millionth of each color, and no
+   pixel is negative, infinite or not a number.
 
 ## Other rules
 - A color's total is the sum of each pixel's value times its solid angle in steradians. The unit is
@@ -66,3 +73,30 @@
   order, and gives the first reason that it finds. Only a wrong checksum is called "damaged".
 - `reduce` refuses to write both outputs to one file. It saves the preset first, which stays if the
   ball then can't be saved.
+
+## Other rules of `recall`
+- `--turn` is added to every lamp's and lobe's azimuth before anything else. It's read as any float
+  is, so it isn't held to the form of a rig's numbers.
+- A rig's name is 1 to 12 ASCII letters, digits or hyphens, is unique, and isn't `wall` or `total`.
+  Case counts, so `Key`, `key` and `Wall` are three good names.
+- A rig's number is an optional minus, one to nine digits, and optionally a point and one to nine
+  more. `-0` is 0.
+- A rig's lines end with LF or CR LF, except perhaps the last. A CR by itself ends no line, and a
+  byte order mark is refused. A comment may hold any bytes, and a rig may have no fixtures.
+- A bad rig is refused with its first bad line, counting blank lines and comments. Of two lines with
+  one name, the later is the bad one.
+- A maximum is rounded down, exactly, to the preset's whole units. A level is a percentage of that,
+  rounded down to hundredths, or 0.00 if it's 0.
+- Each lamp goes to the nearest fixture that has its center within reach, edge included, and a tie
+  goes to the earlier line. Distances are rounded to hundredths of a degree. A reach isn't rounded,
+  and nor is a lamp's center, as it is in `show`.
+- A fixture gives the sum of its lamps' light. If that sum's largest color is over the maximum, each
+  color is multiplied by the maximum, divided by that largest color, and rounded down.
+- The wall gives the rest. A shortfall stays in its fixture's lamps' discs, in proportion to their
+  light in each color, and those shares aren't rounded to whole units.
+- Each of the wall's pixels is rounded to the nearest 32-bit float. If the picture then breaks rule 9,
+  the light is refused as too bright or too dim. So that can depend on `--width` and on the rig.
+- `recall` gives the first failure that it finds, in this order: an option's value, a preset or rig
+  that can't be read, a `--wall` that's one of them, a damaged preset, a bad rig, and light that a
+  PFM file can't hold. None of those lists or writes anything. The wall is saved before the listing
+  is printed, and stays if that then fails.
