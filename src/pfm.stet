@@ -1,4 +1,4 @@
-// Reads Portable FloatMap pictures (.pfm).
+// Reads and writes Portable FloatMap pictures (.pfm).
 //
 // The header is "PF" for color or "Pf" for gray, the width, the height, and a number that's
 // negative if the floats are little-endian. The rows follow as 32-bit floats, with the bottom row
@@ -30,6 +30,23 @@ pub fn read(file: [u8]) -> Sky fails Damaged {
   resample.to_sky(header.width, header.height, (y, weight, edit sums) => {
     add_row(header, y, weight, edit sums)
   })
+}
+
+// Returns a color picture with a pixel for each cell. A value that's too large for a 32-bit float
+// becomes infinite, and one that's too small loses digits.
+pub fn encode(sky: Sky) -> List<u8> {
+  claim never panics
+
+  var file = concat(["PF\n{sky.grid.columns} {sky.grid.rows}\n-1.0\n"])
+  file.reserve(12 * sky.light.size)
+  for row in reverse 0..sky.grid.rows {
+    for column in 0..sky.grid.columns {
+      pixel = sky.radiance(sky.grid.cell_at(row, column))
+      for channel in 0..3 { file.put_le32(F32(pixel.channel(channel)).bits()) }
+    }
+  }
+
+  file
 }
 
 type Length = Int where 1 <= it <= i32.max_value()

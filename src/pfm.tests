@@ -1,4 +1,6 @@
 import math { pi }
+import ./painting { is_close, paint }
+import ./sphere { Rgb }
 
 fn little_endian(header: Str, values: [F32]) -> List<u8> {
   var file = copy header.bytes
@@ -62,4 +64,18 @@ test "a changed byte never causes a panic" (position: u8, byte: u8) {
   file[Int(position) % file.size] = byte
   sky = read(file) catch _ { return }
   expect sky.total().sum().is_finite()
+}
+
+test "a sky is written as its radiance, with the bottom row first" {
+  var sky = Sky.dark(2)
+  sky.light[1] = Rgb { red: 1.0, green: 2.0, blue: 3.0 } * sky.grid.area(1)
+  var values = List.filled(24, F32(0.0))
+  values[15..18].copy_from([1.0, 2.0, 3.0])
+  expect encode(sky) == little_endian("PF\n4 2\n-1.0\n", values)
+}
+
+test "a sky that's written is read back, cell for cell" {
+  sky = paint(32, at => Rgb { red: 1.0 + at.x, green: 1.0 + at.y, blue: 1.0 + at.z })
+  again = read(encode(sky))
+  for cell, light in sky.light { expect is_close(again.light[cell], light, 1e-7) }
 }

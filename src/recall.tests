@@ -13,7 +13,7 @@ fn expect_all_light_and_none_negative(preset: Preset, rows: Size) {
   }
 }
 
-// The command draws on at most 128 rows.
+// `reduce` draws on at most 128 rows.
 type DrawnRows = Int where 1 <= it <= 128
 
 test "any preset is drawn with all of its light, and none negative" (
@@ -52,8 +52,16 @@ test "so is a preset with as many sources as it can hold, of every size" {
   expect_all_light_and_none_negative(Preset { totals, lamps, lobes }, each(1, 32, 128))
 }
 
+// A picture is measured on at most 512 rows. Only the wall has more.
+type MeasuredRows = Int where 1 <= it <= 512
+
 // With no lobe to add to it, a lamp's own light shows in each cell.
-test "so is any lamp by itself, on any grid" (azimuth: u16, depth: u16, size: u16, rows: Rows) {
+test "so is any lamp by itself, on any grid" (
+  azimuth: u16,
+  depth: u16,
+  size: u16,
+  rows: MeasuredRows,
+) {
   set_time_limit(120s)
   totals = Totals { exponent: 0, units: [1_000_000_000, 1, 0] }
   lamp = Lamp { azimuth, depth, size, tint: white }
@@ -70,6 +78,14 @@ test "so are the smallest and largest lamps, at the poles and the seam" {
 
   totals = Totals { exponent: -3, units: [1_000_000_000, 1, 0] }
   expect_all_light_and_none_negative(Preset { totals, lamps: [lamp], lobes: [] }, 32)
+}
+
+test "so are the smallest lamp and a large one, on the finest grid" {
+  set_time_limit(120s)
+  (depth, size) = each((u16(0), u16(0)), (3000, 8000))
+  lamp = Lamp { azimuth: 65_535, depth, size, tint: white }
+  totals = Totals { exponent: -3, units: [1_000_000_000, 1, 0] }
+  expect_all_light_and_none_negative(Preset { totals, lamps: [lamp], lobes: [] }, 2048)
 }
 
 // This is the one check in `draw` that isn't proved to pass.

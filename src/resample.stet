@@ -1,10 +1,13 @@
 // Turns a picture of any size into a Sky, without gaining or losing light: each pixel's light is
 // shared among the cells that it overlaps, by solid angle.
-import ./sky { Rows, Sky, band_area, max_rows }
+import ./sky { Rows, Sky, band_area }
 import ./sphere { Rgb }
 
 // The coarsest sky is the one that the glow is fitted on.
 const min_rows = 32
+
+// The finest has cells of 0.35 degrees, which is smaller than the sun.
+const max_rows = 512
 
 // Later steps rely on these, to make coarser skies.
 pub spec fn is_usual_height(rows: Int) -> Bool { rows is 32 | 64 | 128 | 256 | 512 }

@@ -4,8 +4,8 @@ import vectors { vec3 }
 import ./adding { Scale }
 import ./sphere { Direction, Rgb }
 
-// The finest grid has cells of 0.35 degrees, which is smaller than the sun.
-pub const max_rows = 512
+// The finest grid is that of the widest wall.
+const max_rows = 2048
 
 pub type Rows = Int where 1 <= it <= max_rows
 
