@@ -51,12 +51,14 @@ pub fn Preset.amounts(self, channel: Channel) -> List<Int> {
   units.apportion(@totals.units[channel], weights(@lamps, @lobes, channel))
 }
 
-pub fn Lamp.disc(self) -> Disc {
-  Disc { axis: axis_of(@azimuth, @depth, 65_536), radius: (F64(@size) + 1.0) / 65_536.0 * pi / 2.0 }
+// In these two, `turn` is added to the azimuth, in radians.
+pub fn Lamp.disc(self, turn: F64 = 0.0) -> Disc {
+  radius = (F64(@size) + 1.0) / 65_536.0 * pi / 2.0
+  Disc { axis: axis_of(@azimuth, @depth, 65_536, turn), radius }
 }
 
-pub fn Lobe.glow(self) -> Glow {
-  Glow { axis: axis_of(@azimuth, @depth, 256), sharpness: (F64(@focus) / 32.0).powi(2) }
+pub fn Lobe.glow(self, turn: F64 = 0.0) -> Glow {
+  Glow { axis: axis_of(@azimuth, @depth, 256, turn), sharpness: (F64(@focus) / 32.0).powi(2) }
 }
 
 // Whether fitted sources hold the totals to within a unit, before any scaling.
@@ -118,8 +120,9 @@ fn axis_codes(axis: Direction, steps: Int) -> (Int, Int) {
   (azimuth, nearest(sky.depth_at(sphere.elevation(axis)) * F64(steps - 1), 0, steps - 1))
 }
 
-fn axis_of(azimuth: Int, depth: Int, steps: Int) -> Direction {
-  sphere.direction(F64(azimuth) / F64(steps) * tau, sky.elevation_at(F64(depth) / F64(steps - 1)))
+fn axis_of(azimuth: Int, depth: Int, steps: Int, turn: F64) -> Direction {
+  elevation = sky.elevation_at(F64(depth) / F64(steps - 1))
+  sphere.direction(F64(azimuth) / F64(steps) * tau + turn, elevation)
 }
 
 fn nearest(value: F64, low: Int, high: Int) -> Int {
