@@ -1,5 +1,6 @@
 import ./painting { toward }
-import ./preset { Lamp, Tint }
+import ./preset { Lamp, Lobe, Tint }
+import ./units { Totals }
 
 const white = Tint { red: 1, green: 1, blue: 1 }
 
@@ -46,4 +47,43 @@ test "a turn is added to a lamp's azimuth" {
   fixtures = rig.parse("a 90 30 0 1\nb 100.5 30 0 1\nc 350 30 0 1")
   (turn, expected) = each((0.0, 0), (360.0, 0), (10.5, 1), (-100.0, 2), (260.0, 2))
   expect nearest(fixtures, lamp.disc(turn.to_radians()).axis) == expected
+}
+
+fn Setting.lights(self) -> List<Int> { List.filled_by(3, channel => @light(channel)) }
+
+test "a fixture gives its lamps' light, dimmed to its maximum" {
+  (maximum, expected) = each(
+    (Int.max_value(), [10, 30, 20]),
+    (30, [10, 30, 20]),
+    (29, [9, 29, 19]),
+    (1, [0, 1, 0]),
+    (0, [0, 0, 0]),
+  )
+  expect Setting { name: "a", maximum, wanted: [10, 30, 20] }.lights() == expected
+}
+
+test "the most light that a preset can hold is dimmed exactly" {
+  most = u32.max_value()
+  expect Setting { name: "a", maximum: most - 1, wanted: [most, most - 1, 1] }.lights()
+    == [4_294_967_294, 4_294_967_293, 0]
+}
+
+test "a level is rounded down" {
+  (maximum, expected) = each((3, 6666), (2, 10_000), (1, 10_000), (0, 0), (20_000, 1), (20_001, 0))
+  expect Setting { name: "a", maximum, wanted: [2, 0, 0] }.level(0) == expected
+}
+
+test "a fixture may take several lamps, and the wall gives the rest" {
+  lamps = [0, 16_384, 100].map(azimuth => {
+    Lamp { azimuth: u16(azimuth), depth: 32_768, size: 0, tint: white }
+  })
+
+  lobe = Lobe { azimuth: 0, depth: 128, focus: 255, tint: white }
+  preset = Preset { totals: Totals { exponent: -1, units: [400, 40, 0] }, lamps, lobes: [lobe] }
+  planned = plan(preset, rig.parse("idle 180 0 5 9\nkey 0 0 5 15"), 0.0)
+  expect planned.settings == [
+    Setting { name: "idle", maximum: 90 },
+    Setting { name: "key", maximum: 150, lamps: [0, 2], wanted: [200, 20, 0] },
+  ]
+  expect planned.wall == [250, 25, 0]
 }
