@@ -12,7 +12,6 @@ import ./units
 const min_slices = 128
 const slices_per_row = 4
 
-// Each source is scaled by what it comes to on this grid, so any grid gets all of its light.
 pub fn draw(preset: Preset, rows: Rows) -> Sky {
   claim never panics except [floor]
   claim result.grid.rows == rows
@@ -20,21 +19,31 @@ pub fn draw(preset: Preset, rows: Rows) -> Sky {
   // No direction gets negative light, from any preset.
   claim none_negative(result.light)
 
+  draw_with(preset, source_lights(preset), 0.0, rows)
+}
+
+// Draws a preset's sources with these lights, and with `turn` radians added to their azimuths. Each
+// source is scaled by what it comes to on this grid, so any grid gets all of its light.
+pub fn draw_with(preset: Preset, lights: [Rgb], turn: F64, rows: Rows) -> Sky {
+  proved require lights.size == preset.lamps.size + preset.lobes.size, none_negative(lights)
+  claim never panics except [floor]
+  claim result.grid.rows == rows and none_negative(result.light)
+
   var sky = Sky.dark(rows)
-  lights = source_lights(preset)
-  for i, lamp in preset.lamps { add_disc(edit sky, lamp.disc(), lights[i]) }
+  for i, lamp in preset.lamps { add_disc(edit sky, lamp.disc(turn), lights[i]) }
   for i, lobe in preset.lobes {
-    add_glow(edit sky, lobe.glow(), lights[preset.lamps.size + i])
+    add_glow(edit sky, lobe.glow(turn), lights[preset.lamps.size + i])
   }
 
   sky
 }
 
-spec fn none_negative(lights: [Rgb]) -> Bool {
+pub spec fn none_negative(lights: [Rgb]) -> Bool {
   every light in lights { not light.has_negative() }
 }
 
-fn source_lights(preset: Preset) -> List<Rgb> {
+// The lamps come first, and then the lobes.
+pub fn source_lights(preset: Preset) -> List<Rgb> {
   claim result.size == preset.lamps.size + preset.lobes.size and none_negative(result)
 
   (red, green, blue) = (preset.amounts(0), preset.amounts(1), preset.amounts(2))

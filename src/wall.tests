@@ -1,0 +1,108 @@
+import ./painting { degrees_between, is_close, toward, turned }
+import ./preset { Lamp, Lobe, Tint }
+import ./rig
+import ./units { Totals }
+
+const white = Tint { red: 1, green: 1, blue: 1 }
+
+fn wall_for(preset: Preset, rig_file: Str, degrees: F64, width: Width) -> List<u8> {
+  turn = degrees.to_radians()
+  picture(preset, stage.plan(preset, rig.parse(rig_file), turn), turn, width)
+}
+
+// A lamp that's 30 degrees up, and 5.6 in radius.
+fn lamp_at(azimuth: u16, tint: Tint) -> Lamp { Lamp { azimuth, depth: 21_845, size: 4095, tint } }
+
+fn light_around(sky: Sky, azimuth: F64) -> Rgb {
+  var sum = Rgb {}
+  for cell, light in sky.light {
+    if degrees_between(sky.grid.center(cell), toward(azimuth, 30.0)) < 10.0 { sum += light }
+  }
+
+  sum
+}
+
+test "a shortfall stays in its lamps' discs, in proportion to their light in each color" {
+  lamps = [
+    lamp_at(0, Tint { red: 2, green: 1, blue: 0 }),
+    lamp_at(8192, Tint { red: 1, green: 2, blue: 0 }),
+    lamp_at(32_768, white),
+    lamp_at(49_152, white),
+  ]
+  preset = Preset { totals: Totals { exponent: 0, units: [70, 14, 2] }, lamps, lobes: [] }
+
+  // The first two lamps have 50 of red and 10 of green, and their fixture gives 36 and 7.
+  sky = pfm.read(wall_for(preset, "both 20 30 30 36\nample 180 30 1 10", 0.0, 128))
+  expect is_close(light_around(sky, 0.0), Rgb { red: 11.2, green: 0.6 }, 1e-6)
+  expect is_close(light_around(sky, 45.0), Rgb { red: 2.8, green: 2.4 }, 1e-6)
+  expect light_around(sky, 180.0) == Rgb {}
+  expect is_close(light_around(sky, 270.0), Rgb { red: 10.0, green: 2.0, blue: 1.0 }, 1e-6)
+}
+
+test "a turn moves the lamps and the lobes to the right" {
+  lobe = Lobe { azimuth: 200, depth: 170, focus: 100, tint: white }
+  totals = Totals { exponent: 0, units: [100, 200, 300] }
+  preset = Preset { totals, lamps: [lamp_at(60_000, white)], lobes: [lobe] }
+  (degrees, columns) = each((5.625, 1), (90.0, 16), (-90.0, 48), (360.0, 0), (-360.0, 0))
+  expected = turned(pfm.read(wall_for(preset, "", 0.0, 64)), columns)
+  expect expected.misplaced_in(pfm.read(wall_for(preset, "", degrees, 64))) < 1e-6
+}
+
+test "a tiny or huge lamp keeps its light, on the seam and at the poles" {
+  lamp = Lamp {
+    azimuth: 16_384,
+    depth: each(0, 1, 32_768, 65_535),
+    size: each(0, 65_535),
+    tint: white,
+  }
+
+  totals = Totals { exponent: 0, units: [1_000_000_000, 1, 0] }
+  preset = Preset { totals, lamps: [lamp], lobes: [] }
+  total = pfm.read(wall_for(preset, "", each(-90.0, 270.0), each(16, 18))).total()
+  expect total.red.is_near(1e9, 1e3) and total.green.is_near(1.0, 1e-6) and total.blue == 0.0
+}
+
+type Turn = Int where -360_000 <= it <= 360_000  // in thousandths of a degree
+type WallRows = Int where 8 <= it <= 40
+
+test "any preset of ordinary brightness has a wall, with any rig and turn" (
+  amounts: [u32; 3],
+  lamps: List<Lamp>,
+  fixtures: List<(u8, u8, u32)>,
+  turn: Turn,
+  rows: WallRows,
+) {
+  set_time_limit(120s)
+  var rig_file = ""
+  for i, (azimuth, reach, maximum) in fixtures {
+    rig_file += "f{i} {azimuth} 45 {reach % 181} {maximum / 10}.{maximum % 10}\n"
+  }
+
+  preset = Preset {
+    totals: Totals { exponent: -1, units: amounts },
+    lamps: copy lamps.first_items(255),
+    lobes: [Lobe { azimuth: 0, depth: 0, focus: 255, tint: white }],
+  }
+
+  file = wall_for(preset, rig_file, F64(turn) / 1000.0, 2 * rows)
+  expect file.starts_with("PF\n{2 * rows} {rows}\n")
+}
+
+fn one_lamp(exponent: i8, amounts: [u32; 3]) -> Preset {
+  Preset { totals: Totals { exponent, units: amounts }, lamps: [lamp_at(0, white)], lobes: [] }
+}
+
+test "light that 32-bit floats can't hold is refused" {
+  expect wall_for(one_lamp(each(38, 127), [0, 0, 1]), "", 0.0, 64) fails :too_bright
+  expect wall_for(one_lamp(each(-44, -128), [1, 0, 0]), "", 0.0, 64) fails :too_dim
+  expect wall_for(one_lamp(-44, [1_000_000_000, 1, 0]), "", 0.0, 64) fails :too_dim
+}
+
+test "light that they can just hold isn't" {
+  expect wall_for(one_lamp(each(37, -39), [1, 1, 1]), "", 0.0, 16).starts_with("PF")
+}
+
+test "a wall with no light is black, whatever the unit" {
+  preset = each(one_lamp(127, [0, 0, 0]), one_lamp(-128, [5, 6, 7]))
+  expect pfm.read(wall_for(preset, "all 0 0 180 1", 0.0, 16)).total() == Rgb {}
+}
