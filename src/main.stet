@@ -5,15 +5,20 @@ import system
 import ./ball
 import ./listing
 import ./pfm
+import ./preset { Preset }
 import ./preset_file
 import ./radiance
 import ./reduce { Budget }
+import ./rig
 import ./sky { Sky }
+import ./stage
+import ./wall { Width }
 
 // Reduces an all-around photograph to a few lamps and a smooth glow, with the same total light.
 type Command =
-  | reduce(picture: cli.File, Options)  // reduce a panorama (.hdr or .pfm) to a preset
-  | show(preset: cli.File)              // list a preset's lamps, lobes and totals
+  | reduce(picture: cli.File, Options)       // reduce a panorama (.hdr or .pfm) to a preset
+  | show(preset: cli.File)                   // list a preset's lamps, lobes and totals
+  | recall(preset: cli.File, RecallOptions)  // divide a preset between an LED wall and fixtures
 
 data Options {
   preset: cli.File,      // where to write the preset
@@ -21,10 +26,23 @@ data Options {
   budget: Budget = 256,  // the most bytes that the preset may take
 }
 
+data RecallOptions {
+  wall: cli.File,       // where to write the wall's picture, as a PFM
+  rig: cli.File?,       // the fixtures, a line for each: name azimuth elevation reach maximum
+  turn: Turn = 0.0,     // degrees to add to every azimuth
+  width: Width = 1024,  // the width of the wall's picture
+}
+
+type Turn = F64 where -360.0 <= it <= 360.0, "has to be from -360 to 360"
+
 Command is cli.Cli
 
 Options is cli.Cli {
   preset as "--preset FILE", ball as "--ball FILE", budget as "--budget BYTES"
+}
+
+RecallOptions is cli.Cli {
+  wall as "--wall FILE", rig as "--rig FILE", turn as "--turn DEGREES", width as "--width PIXELS"
 }
 
 // Each case holds the message for the user.
@@ -32,9 +50,9 @@ type Failure = bad_input(Text) | bad_options(Text) | write_failed(Text)
 
 const one_output = "--preset and --ball are the same file"
 
-// The only changes to files are the saves that `reduce_picture` makes.
+// The only changes to files are the saves that `reduce_picture` and `recall_preset` make.
 claim never uses files except [files.read, io.save]
-claim never uses io.save except [reduce_picture]
+claim never uses io.save except [reduce_picture, recall_preset]
 
 fn reduce_picture(picture: cli.File, options: Options) {
   // Nothing is saved to a path until it has been found not to be the picture.
@@ -61,10 +79,53 @@ fn reduce_picture(picture: cli.File, options: Options) {
   )
 }
 
-fn show(file: cli.File) {
-  bytes = read(file)
-  preset = preset_file.decode(bytes) catch e { fail Failure.bad_input("{file.text()}: {e}") }
-  print(listing.text(preset))
+fn show(file: cli.File) { print(listing.text(decode(file, read(file)))) }
+
+fn recall_preset(file: cli.File, options: RecallOptions) {
+  // Nothing is saved to a path until it has been found to be neither the preset nor the rig.
+  claim before io.save(path, _, _) {
+    any io.is_same_file(first, second) returned false { first == file.path() and second == path }
+  }
+
+  claim before io.save(path, _, _) {
+    if options.rig is some(rig_file) {
+      any io.is_same_file(first, second) returned false {
+        first == rig_file.path() and second == path
+      }
+    }
+  }
+
+  // A refusal lists nothing and writes nothing.
+  claim if fails Failure.bad_input(_) | Failure.bad_options(_) {
+    io.save never called and print never called
+  }
+
+  preset_bytes = read(file)
+  var rig_bytes = List<u8>()
+  if options.rig is some(rig_file) {
+    rig_bytes = read(rig_file)
+    refuse_same_file(rig_file, options.wall, "--wall would overwrite the rig")
+  }
+
+  refuse_same_file(file, options.wall, "--wall would overwrite the preset")
+  preset = decode(file, preset_bytes)
+  var fixtures = List<rig.Fixture>()
+  if options.rig is some(rig_file) {
+    fixtures = rig.parse(rig_bytes) catch e { fail Failure.bad_input("{rig_file.text()}: {e}") }
+  }
+
+  turn = options.turn.floor_mod(360.0).to_radians()
+  plan = stage.plan(preset, fixtures, turn)
+  picture = wall.picture(preset, plan, turn, options.width) catch e {
+    fail Failure.bad_input("{file.text()}: {e}")
+  }
+
+  save(options.wall, picture)
+  print(listing.plan_text(plan, preset.totals.exponent))
+}
+
+fn decode(file: cli.File, bytes: [u8]) -> Preset {
+  preset_file.decode(bytes) catch e { fail Failure.bad_input("{file.text()}: {e}") }
 }
 
 fn read_sky(file: cli.File) -> Sky {
@@ -78,7 +139,7 @@ fn read_sky(file: cli.File) -> Sky {
   }
 }
 
-// The picture has been read by now, so a path that can't be looked up is an output's.
+// The inputs have been read by now, so a path that can't be looked up is an output's.
 fn refuse_same_file(first: cli.File, second: cli.File, message: Str) {
   is_same = io.is_same_file(first.path(), second.path()) catch e {
     fail Failure.write_failed(e.unquoted())
@@ -103,6 +164,7 @@ fn run(command: Command) {
   match command {
     :reduce(picture, options) => reduce_picture(picture, options)
     :show(file) => show(file)
+    :recall(file, options) => recall_preset(file, options)
   }
 }
 

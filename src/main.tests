@@ -190,3 +190,155 @@ test "an output that can't be written is reported" with scenarios {
       == CommandResult { exit_code: 3, stderr: "setlight: nowhere/set: no such file or folder\n" }
   })
 }
+
+// A header, four lamps, a lobe and a checksum.
+const stage_preset: List<u8> = concat([
+  [83, 76, 2, 0, 80, 64, 48, 32, 96, 64, 32, 28, 32, 112, 16, 24, 4, 1],
+  [0, 4, 0, 64, 0, 1, 0, 112, 0, 96, 0, 80],
+  [0, 64, 0, 112, 0, 16, 0, 48, 0, 52, 0, 56],
+  [0, 72, 0, 112, 0, 16, 0, 40, 0, 44, 0, 48],
+  [0, 120, 0, 32, 0, 4, 0, 32, 0, 16, 0, 0],
+  [64, 32, 32, 0, 64, 0, 68, 26, 72],
+  [92, 50, 73, 18],
+])
+
+fn stage_preset_version_1(exponent: i8) -> List<u8> {
+  concat([['S', 'L', 1, u8.wrap(exponent)], stage_preset[4..73], [0, 72]])
+}
+
+fn wall_starts_with(header: Str) -> Bool {
+  read_file_bytes("wall") is some(file) and file.starts_with(header)
+}
+
+test "without a rig, the wall gives everything" with scenarios {
+  listed = """
+    fixture             red      green       blue    red %  green %   blue %  lamps
+    wall          540033104  471875680  403730464
+    total         540033104  471875680  403730464
+    One unit is 1e0 of a pixel value times a steradian.
+
+    """
+
+  with_tool(() => {
+    write_file("set", stage_preset)
+    expect run_command("recall set --wall wall") == CommandResult { stdout: listed }
+    expect wall_starts_with("PF\n1024 512\n-1.0\n")
+  })
+}
+
+test "recall lists each fixture's light, levels and lamps" with scenarios {
+  fixtures = "# name azimuth elevation reach maximum\r\nsun 355 45 10 400000000\r\n\r\n"
+    + "spot 90 11 0.1 900000000\r\nwindow\t95.5  10 20 200000000.9\r\nfloor-bounce 180 -60 30 1000"
+  listed = """
+    fixture             red      green       blue    red %  green %   blue %  lamps
+    sun           314084535  232109642  151648000    78.52    58.02    37.91  1
+    spot                  0          0          0     0.00     0.00     0.00  -
+    window         97750799  116860758  128900800    48.87    58.43    64.45  2,3
+    floor-bounce          0          0          0     0.00     0.00     0.00  -
+    wall          128197770  122905280  123181664
+    total         540033104  471875680  403730464
+    One unit is 1e0 of a pixel value times a steradian.
+
+    """
+
+  with_tool(() => {
+    write_file("set", stage_preset)
+    write_file("rig", fixtures)
+    expect run_command("recall set --wall wall --rig rig") == CommandResult { stdout: listed }
+  })
+}
+
+test "recall turns a version 1 preset, and holds fixtures to their maximums" with scenarios {
+  fixtures = """
+    wide 270 30 180 500000000
+    sun 275 45 5 100000000
+    left 350 11.25 15 50000000
+    right 10 11.25 15 900000000
+    dead 78.75 67.5 0 0
+
+    """
+  listed = """
+    fixture             red      green       blue    red %  green %   blue %  lamps
+    wide                  0          0          0     0.00     0.00     0.00  -
+    sun           100000000   73900372   48324050   100.00    73.90    48.32  1
+    left           38784394   45784812   50000000    77.56    91.56   100.00  2
+    right          40061803   48759144   54640213     4.45     5.41     6.07  3
+    dead                  0          0          0     0.00     0.00     0.00  4
+    wall          361186907  303431352  250766201
+    total         540033104  471875680  403730464
+    One unit is 1e0 of a pixel value times a steradian.
+
+    """
+
+  with_tool(() => {
+    write_file("set", stage_preset_version_1(0))
+    write_file("rig", fixtures)
+    expect run_command("recall set --wall wall --rig rig --turn -90 --width 64")
+      == CommandResult { stdout: listed }
+    expect wall_starts_with("PF\n64 32\n-1.0\n")
+  })
+}
+
+test "recall refuses an input that it can't use, and leaves the wall as it was" with scenarios {
+  var damaged = copy stage_preset
+  damaged[19] = 0x44
+  (arguments, reason) = each(
+    ("set --rig rig", "rig: line 3: an earlier fixture has this name"),
+    ("set --rig missing", "missing: no such file or folder"),
+    ("missing", "missing: no such file or folder"),
+    ("damaged", "damaged: the preset is damaged, and doesn't match its checksum"),
+    ("bright", "bright: the wall's light is too bright for a PFM file"),
+    ("dim", "dim: the wall's light is too dim for a PFM file"),
+  )
+
+  with_tool(() => {
+    write_file("set", stage_preset)
+    write_file("damaged", damaged)
+    write_file("bright", stage_preset_version_1(40))
+    write_file("dim", stage_preset_version_1(-60))
+    write_file("rig", "# stage 4\nkey 30 45 20 2.5\nkey 60 45 20 2.5\nfill 0 91 20 1\n")
+    write_file("wall", "as it was")
+    expect run_command("recall {arguments} --wall wall --width 16")
+      == CommandResult { exit_code: 1, stderr: "setlight: {reason}\n" }
+    expect read_file_bytes("wall") == "as it was".bytes
+  })
+}
+
+test "a turn and a width have to be in range" with scenarios {
+  with_tool(() => {
+    write_file("set", stage_preset)
+    turns = ["360.001", "-360.001", "nan", "inf", "left"].map(turn => "--turn {turn}")
+    widths = ["14", "17", "4098", "-16", "16.0"].map(width => "--width {width}")
+    for option in turns + widths {
+      refused = run_command("recall set --wall wall {option}")
+      expect refused.exit_code == 2 and refused.stdout == "" and read_file_bytes("wall") is none
+    }
+
+    expect run_command("recall set").exit_code == 2
+    for turn in ["360", "-360", "-0.5"] {
+      expect run_command("recall set --wall wall --width 16 --turn {turn}").exit_code == 0
+    }
+  })
+}
+
+test "the preset and the rig are never overwritten" with scenarios {
+  rig_option = each("", " --rig rig")
+  with_tool(() => {
+    write_file("set", stage_preset)
+    write_file("rig", "key 30 45 20 2.5\n")
+    expect run_command("recall set --wall ./rig --rig rig")
+      == CommandResult { exit_code: 2, stderr: "setlight: --wall would overwrite the rig\n" }
+    expect run_command("recall set --wall ./set{rig_option}")
+      == CommandResult { exit_code: 2, stderr: "setlight: --wall would overwrite the preset\n" }
+    expect read_file_bytes("set") == stage_preset
+    expect read_file_bytes("rig") == "key 30 45 20 2.5\n".bytes
+  })
+}
+
+test "a wall that can't be written is reported, and nothing is listed" with scenarios {
+  with_tool(() => {
+    write_file("set", stage_preset)
+    expect run_command("recall set --wall nowhere/wall --width 16")
+      == CommandResult { exit_code: 3, stderr: "setlight: nowhere/wall: no such file or folder\n" }
+  })
+}

@@ -37,6 +37,21 @@ for name in soft_link hard_link; do
 done
 cmp picture original
 
+# So is a wall that's another name for the preset or the rig.
+expect_exit 0 "$PROGRAM" reduce picture --preset preset --ball ball
+echo 'key 30 45 20 2.5' > rig
+for input in preset rig; do
+  cp "$input" original
+  ln -sf "$input" soft_link
+  ln -f "$input" hard_link
+  for name in soft_link hard_link "$PWD/$input"; do
+    expect_exit 2 "$PROGRAM" recall preset --rig rig --wall "$name"
+    expect_text err "would overwrite the $input"
+  done
+  cmp "$input" original
+done
+expect_exit 2 "$PROGRAM" recall preset --rig soft_link --wall rig
+
 # Whatever is wrong with a path, the exit code says whether it was an input or an output.
 ln -s loop loop
 mkdir folder
@@ -45,4 +60,7 @@ for path in loop loop/file folder missing/file picture/file "$(printf '%0300d' 0
   expect_exit 1 "$PROGRAM" reduce "$path" --preset preset --ball ball
   expect_exit 3 "$PROGRAM" reduce picture --preset "$path" --ball ball
   expect_exit 3 "$PROGRAM" reduce picture --preset preset --ball "$path"
+  expect_exit 1 "$PROGRAM" recall "$path" --wall wall
+  expect_exit 1 "$PROGRAM" recall preset --rig "$path" --wall wall
+  expect_exit 3 "$PROGRAM" recall preset --rig rig --wall "$path"
 done
