@@ -1,0 +1,10 @@
+#!/usr/bin/env python3
+"""The widest wall, with 255 lamps of the largest size and 255 lobes. Run it as large_budgets.py."""
+import os
+import sys
+
+sys.dont_write_bytecode = True
+sys.path.append(os.path.join(os.path.dirname(__file__), "..", "test"))
+from stages import check_widest_wall
+
+check_widest_wall([65535], 255)
