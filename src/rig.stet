@@ -87,8 +87,19 @@ fn parse_number(field: [u8]) -> Int fails Problem {
 }
 
 fn parse_digits(digits: [u8]) -> Int fails Problem {
+  claim if succeeds { 1 <= digits.size <= places and 0 <= result < billion }
+
   if digits.size > places { fail :bad_number }
-  digits.parse_digits(10) else fail :bad_number
+  number = digits.parse_digits(10) else fail :bad_number
+  proof digits_are_below_power(digits)
+  proof pow10_grows(digits.size, places)
+  number
+}
+
+proof fn digits_are_below_power(digits: [u8]) {
+  claim if every digit in digits { digit_of(digit) < 10 } {
+    value_of_digits(digits, 10) < pow10(digits.size)
+  }
 }
 
 fn radians(billionths: Int) -> F64 { F64.from_decimal(billionths, -places).to_radians() }

@@ -42,7 +42,9 @@ pub data Plan { settings: List<Setting>, wall: [Int; 3] }
 
 // `turn` is added to each lamp's azimuth, in radians.
 pub fn plan(preset: Preset, fixtures: [Fixture], turn: F64) -> Plan {
+  claim never panics except [distance]
   claim result.settings.size == fixtures.size
+  claim every i, setting in result.settings { is_setting_for(setting, i, preset, fixtures, turn) }
 
   // No fixture is asked for more than its maximum.
   claim every i, setting in result.settings {
@@ -59,28 +61,136 @@ pub fn plan(preset: Preset, fixtures: [Fixture], turn: F64) -> Plan {
   }
 
   settings = assign(preset, fixtures, turn)
-  var wall = [0; 3]
-  for channel in 0..3 {
-    wall[channel] = preset.totals.units[channel] - settings.sum(setting => setting.light(channel))
-  }
+  wall = [
+    left_by(settings, 0, preset.totals.units[0]),
+    left_by(settings, 1, preset.totals.units[1]),
+    left_by(settings, 2, preset.totals.units[2]),
+  ]
 
   Plan { settings, wall }
 }
 
-fn assign(preset: Preset, fixtures: [Fixture], turn: F64) -> List<Setting> {
-  amounts = [preset.amounts(0), preset.amounts(1), preset.amounts(2)]
-  var settings = fixtures.map(fixture => {
-    Setting { name: fixture.name, maximum: fixture.maximum_in(preset.totals.exponent) }
-  })
+// Returns what the fixtures leave of one color's total.
+fn left_by(settings: [Setting], channel: Channel, total: u32) -> Int {
+  proved require settings.sum(setting => setting.wanted[channel]) <= total
+  claim never panics
+  claim result >= 0 and settings.sum(setting => setting.light(channel)) + result == total
 
-  for i, lamp in preset.lamps {
-    taker = nearest(fixtures, lamp.disc(turn).axis) else continue
-    edit setting = settings[taker]
-    setting.lamps.push(i)
-    for channel in 0..3 { setting.wanted[channel] += u32(amounts[channel][i]) }
+  var left = Int(total)
+  for i, setting in settings {
+    invariant left == total - settings[..i].sum(done => done.light(channel))
+    invariant settings[i..].sum(rest => rest.wanted[channel]) <= left <= total
+
+    left -= setting.light(channel)
   }
 
+  left
+}
+
+fn assign(preset: Preset, fixtures: [Fixture], turn: F64) -> List<Setting> {
+  claim never panics except [distance]
+  claim result.size == fixtures.size
+  claim every i, setting in result { is_setting_for(setting, i, preset, fixtures, turn) }
+  claim every channel in 0..3 {
+    result.sum(setting => setting.wanted[channel]) <= preset.totals.units[channel]
+  } by {
+    cases channel
+  }
+
+  takers = takers_of(preset, fixtures, turn)
+  red = gather(preset.amounts(0), takers, fixtures.size)
+  green = gather(preset.amounts(1), takers, fixtures.size)
+  blue = gather(preset.amounts(2), takers, fixtures.size)
+  settings = List.filled_by(fixtures.size, i => {
+    Setting {
+      name: fixtures[i].name,
+      maximum: fixtures[i].maximum_in(preset.totals.exponent),
+      lamps: lamps_of(i, takers),
+      wanted: [red[i], green[i], blue[i]],
+    }
+  })
+
+  proof same_sum(settings, 0, red)
+  proof same_sum(settings, 1, green)
+  proof same_sum(settings, 2, blue)
   settings
+}
+
+proof fn same_sum(settings: [Setting], channel: Channel, sums: [u32]) {
+  require settings.size == sums.size,
+    every i, setting in settings { setting.wanted[channel] == sums[i] }
+  claim settings.sum(setting => setting.wanted[channel]) == sums.sum()
+}
+
+// Whether a setting has its fixture's name and maximum, and just the lamps that go to it, with
+// their light as `show` lists it.
+spec fn is_setting_for(
+  setting: Setting,
+  index: Int,
+  preset: Preset,
+  fixtures: [Fixture],
+  turn: F64,
+) -> Bool {
+  takers = takers_of(preset, fixtures, turn)
+  setting.name == fixtures[index].name
+    and setting.maximum == fixtures[index].maximum_in(preset.totals.exponent)
+    and setting.lamps == lamps_of(index, takers)
+    and every channel in 0..3 {
+      setting.wanted[channel] == taken_by(index, takers, preset.amounts(channel))
+    }
+}
+
+// Returns each lamp's fixture.
+fn takers_of(preset: Preset, fixtures: [Fixture], turn: F64) -> List<Int?> {
+  claim never panics except [distance]
+  claim result.size == preset.lamps.size and are_below(result, fixtures.size)
+  claim every i, lamp in preset.lamps { result[i] == nearest(fixtures, lamp.disc(turn).axis) }
+
+  preset.lamps.map(lamp => nearest(fixtures, lamp.disc(turn).axis))
+}
+
+spec fn are_below(takers: [Int?], count: Int) -> Bool {
+  every taker in takers {
+    if taker is some(fixture) { 0 <= fixture < count }
+  }
+}
+
+fn lamps_of(fixture: Int, takers: [Int?]) -> List<Int> {
+  claim never panics
+  claim every lamp in result { 0 <= lamp < takers.size }
+  claim every lamp, taker in takers { result.has(lamp) == (taker == fixture) }
+
+  List.filled_by(takers.size, lamp => lamp).filter(lamp => takers[lamp] == fixture)
+}
+
+// Adds up one color of each fixture's lamps.
+fn gather(amounts: [Int], takers: [Int?], fixture_count: Size) -> List<u32> {
+  proved require takers.size <= amounts.size, are_below(takers, fixture_count)
+  proved require every amount in amounts { amount >= 0 }, amounts.sum() <= u32.max_value()
+  claim never panics
+  claim result.size == fixture_count and result.sum() <= amounts.sum()
+  claim every fixture, sum in result { sum == taken_by(fixture, takers, amounts) }
+
+  var sums = List.filled(fixture_count, u32(0))
+  for lamp, taker in takers {
+    invariant sums.size == fixture_count and sums.sum() + amounts[lamp..].sum() <= amounts.sum()
+    invariant every fixture, sum in sums { sum == taken_by(fixture, takers[..lamp], amounts) }
+
+    prove amounts[lamp..].sum() >= amounts[lamp] and amounts[lamp + 1..].sum() >= 0
+    if taker is some(fixture) {
+      prove sums[fixture] <= sums.sum()
+      sums[fixture] += u32(amounts[lamp])
+    }
+  }
+
+  sums
+}
+
+spec fn taken_by(fixture: Int, takers: [Int?], amounts: [Int]) -> Int {
+  last = takers.size - 1
+  if last < 0 { return 0 }
+  taken_by(fixture, takers[..last], amounts)
+    + if takers[last] == fixture { amounts.get(last) else 0 } else { 0 }
 }
 
 // Returns the index of the fixture that takes a lamp.
@@ -98,13 +208,11 @@ fn nearest(fixtures: [Fixture], center: Direction) -> Int? {
     }
   }
 
-  var best: Int? = none, least = Int.max_value()
-  for i, fixture in fixtures {
-    away = distance(fixture, center)
-    if away < least and away * (billion / 100) <= fixture.reach { (best, least) = (i, away) }
-  }
-
-  best
+  distances = fixtures.map(fixture => distance(fixture, center))
+  List
+    .filled_by(fixtures.size, i => i)
+    .filter(i => distances[i] * (billion / 100) <= fixtures[i].reach)
+    .min_by(i => (distances[i], i))
 }
 
 spec fn reaches(fixture: Fixture, center: Direction) -> Bool {
