@@ -90,16 +90,7 @@ fn parse_digits(digits: [u8]) -> Int fails Problem {
   claim if succeeds { 1 <= digits.size <= places and 0 <= result < billion }
 
   if digits.size > places { fail :bad_number }
-  number = digits.parse_digits(10) else fail :bad_number
-  proof digits_are_below_power(digits)
-  proof pow10_grows(digits.size, places)
-  number
-}
-
-proof fn digits_are_below_power(digits: [u8]) {
-  claim if every digit in digits { digit_of(digit) < 10 } {
-    value_of_digits(digits, 10) < pow10(digits.size)
-  }
+  digits.parse_digits(10) else fail :bad_number
 }
 
 fn radians(billionths: Int) -> F64 { F64.from_decimal(billionths, -places).to_radians() }

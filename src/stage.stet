@@ -93,8 +93,6 @@ fn assign(preset: Preset, fixtures: [Fixture], turn: F64) -> List<Setting> {
   claim every i, setting in result { is_setting_for(setting, i, preset, fixtures, turn) }
   claim every channel in 0..3 {
     result.sum(setting => setting.wanted[channel]) <= preset.totals.units[channel]
-  } by {
-    cases channel
   }
 
   takers = takers_of(preset, fixtures, turn)
@@ -174,13 +172,8 @@ fn gather(amounts: [Int], takers: [Int?], fixture_count: Size) -> List<u32> {
   var sums = List.filled(fixture_count, u32(0))
   for lamp, taker in takers {
     invariant sums.size == fixture_count and sums.sum() + amounts[lamp..].sum() <= amounts.sum()
-    invariant every fixture, sum in sums { sum == taken_by(fixture, takers[..lamp], amounts) }
 
-    prove amounts[lamp..].sum() >= amounts[lamp] and amounts[lamp + 1..].sum() >= 0
-    if taker is some(fixture) {
-      prove sums[fixture] <= sums.sum()
-      sums[fixture] += u32(amounts[lamp])
-    }
+    if taker is some(fixture) { sums[fixture] += u32(amounts[lamp]) }
   }
 
   sums
