@@ -94,6 +94,8 @@
   color is multiplied by the maximum, divided by that largest color, and rounded down.
 - The wall gives the rest. A shortfall stays in its fixture's lamps' discs, in proportion to their
   light in each color, and those shares aren't rounded to whole units.
+- A lamp is shared among the wall's pixels by how much of each it covers. A lobe is sampled at their
+  centers and scaled to its light, so on a very narrow wall a sharp one leans toward the nearest.
 - Each of the wall's pixels is rounded to the nearest 32-bit float. If the picture then breaks rule 9,
   the light is refused as too bright or too dim. So that can depend on `--width` and on the rig.
 - `recall` gives the first failure that it finds, in this order: an option's value, a preset or rig

@@ -7,6 +7,7 @@ is a sum of broad lobes, which are positive everywhere.
     stet build -o tmp/setlight
     tmp/setlight reduce capture.hdr --preset set.light --ball ball.png --budget 64
     tmp/setlight show set.light
+    tmp/setlight recall set.light --wall wall.pfm --rig stage.txt
 
 The picture is a latitude-longitude panorama, as a Radiance (.hdr) or PFM file, whose header's
 lines may end with LF or CR LF. The budget is the most bytes that the preset may take: 256 by
@@ -37,6 +38,35 @@ can't be written. On four cores, a 2K picture takes about 0.2 s, and a 16K one a
 number of lamps that fits is tried, so 255 lamps and a budget to hold them take about 8 s. The whole
 file is held in memory.
 
+## Recalling a preset on a stage
+
+    setlight recall PRESET --wall FILE [--rig FILE] [--turn DEGREES] [--width PIXELS]
+
+`recall` divides a preset's light between a stage's fixtures and its LED wall. `--turn` is added to
+every azimuth first, and is from -360 to 360. Each line of a rig is a fixture:
+
+    # name azimuth elevation reach maximum
+    key 0 40 10 1.13
+
+The reach is in degrees, and the maximum is the most light that the fixture can give in each color,
+in pixel values times steradians. Each lamp goes to the nearest fixture that reaches its center. A
+fixture that's over its maximum is dimmed alike in all three colors. The listing gives each fixture's
+light in the preset's units, its levels and its lamps' numbers:
+
+    fixture             red      green       blue    red %  green %   blue %  lamps
+    key            11300000   11242206    2794102   100.00    99.48    24.72  1
+    wall          245580831  244443793   78296989
+    total         256880831  255685999   81091091
+    One unit is 1e-7 of a pixel value times a steradian.
+
+The wall gives the rest: the lobes, the lamps that no fixture reaches, and what a fixture falls short
+by, in its lamps' own discs. It's saved as a color PFM panorama, which `reduce` can read. Its width is
+even, from 16 to 4096, and 1024 by default. Light that's too bright or dim for 32-bit floats is
+refused with 1, as a bad rig is. NOTES.md has the exact rules.
+
+A usual preset takes about 0.1 s, or under a second and 300 MB at a width of 4096. The slowest, with
+255 lamps that each fill half the sphere and 255 lobes, takes about 90 s and 700 MB at that width.
+
 ## What's proved
 - **The totals.** After a preset is made, encoded and decoded, its lamps and lobes add up to exactly
   the measured red, green and blue. Each of those is the sum of the grid's cells, rounded to the
@@ -59,21 +89,36 @@ file is held in memory.
 - **Damaged presets.** An encoded preset is refused if any one of its bytes is changed, including
   the version, or if it's cut short or lengthened. Which reason is given, and that `show` then
   exits with 1 and lists nothing, are only tested.
-- **The picture.** Nothing is saved to a path until it has been found not to be the picture, and
-  files are changed in no other way. Another program could still move a link after that check.
-- **No crashes.** No bytes can crash the reading of a picture, or the decoding or listing of a
-  preset. No picture can crash the finding of lamps or the fitting of lobes. Making the preset and
-  rendering the ball can only crash at the checks below. This leaves out running out of memory, and
-  the handling of options, files and messages in src/main.stet. No run is proved to finish.
+- **Fixtures and the wall.** No fixture is asked for more than its maximum, which is rounded down
+  exactly to whole units. The fixtures and the wall add up to the preset's totals, and none of them
+  has negative light. Each fixture gives the sum of its lamps' light, dimmed by the rule above if
+  it has to be, and its levels are that light's percentages, rounded down. Reading the rig's numbers
+  and printing the listing are only tested.
+- **Which fixture takes a lamp.** It's the nearest one that reaches it, and the earliest in a tie.
+  The turn, and measuring and rounding each distance, are only tested.
+- **The inputs.** `reduce` saves nothing to a path until it has been found not to be the picture, nor
+  `recall` until it's found to be neither the preset nor the rig. Files are changed in no other way.
+  Another program could still move a link after that check. When `recall` refuses an input or an
+  option, it has saved nothing and listed nothing.
+- **No crashes.** No bytes can crash the reading of a picture or a rig, or the decoding or listing of
+  a preset. No picture can crash the finding of lamps or the fitting of lobes. Making the preset,
+  rendering the ball and dividing light among fixtures can only crash at the checks below. This
+  leaves out running out of memory, the wall's picture and `recall`'s listing, and the handling of
+  options, files and messages in src/main.stet. No run is proved to finish.
 
 ## What's checked on every run
-These are facts about floats that aren't proved. If one were false, `reduce` would panic.
+Before the wall's picture is saved, it's read back as `reduce` would read it. It's refused unless it
+has the light that its line lists, within a millionth of each color, and no pixel is negative,
+infinite or not a number.
+
+These are facts about floats that aren't proved. If one were false, the command would panic.
 - The totals have a unit (`exponent_for`), and fit their fields (`rounded`).
 - Before their shares are scaled, the fitted lamps and lobes add up to the totals within one unit,
   so a lamp's light can't be counted again in the glow. Each color with light also has a source to
   carry it (`light_is_unbalanced`).
 - Each fitted direction, size and color fits its field (`nearest`).
 - A lamp is drawn on the grid (`floor`).
+- A lamp is at most 180 degrees from a fixture (`distance`).
 
 ## What's only tested
 - That those checks pass. They're tried on generated scenes, and on pictures of odd shapes whose
@@ -93,3 +138,8 @@ These are facts about floats that aren't proved. If one were false, `reduce` wou
 - The fit of the lobes, the division of the budget, the listing and the test ball.
 - That a header with CR LF line ends gives the same preset as with LF.
 - That damaged pictures are refused with a reason, and that version 1 presets open.
+- Which rigs are accepted, and the line that's blamed for a bad one.
+- That the wall's light is in the right places, with each shortfall in its own lamps' discs, and that
+  a wall is only refused when rounding its pixels to 32 bits loses light.
+- That `recall`'s listing and the saved wall agree with a separate program's model, on 150 random
+  stages and on the widest wall. The slowest preset is in slow/largest_wall.py, which is run by hand.
