@@ -1,11 +1,10 @@
 # Notes
 
 ## Open questions about the spec
-- **May a rig's lines be indented?** The ticket only says that blanks separate fields. Spaces and
-  tabs are allowed before and after a fixture's fields, and a line of nothing else is blank. But a
-  comment's `#` has to be its line's first byte, so an indented comment is refused.
-- **Which way does half a hundredth of a degree round?** Up, so a lamp that's 10.005 degrees from a
-  fixture is outside a reach of 10.
+- **What if the panels can't give the wall's light at all?** The ticket leaves the look to us, but
+  rule 9 still holds, so light that's over the peak is moved to other pixels and never dropped. If a
+  color's light is more than the whole wall gives at the peak, no picture can keep both rules 9 and
+  10, and `recall` refuses with 1. Saving a dimmer wall would need rule 9 or the listing to change.
 
 ## Rules that must always hold
 1. The red, green and blue that I get back from a preset add up to the picture's totals, to the unit.
@@ -23,6 +22,8 @@
    preset's totals, to the unit.
 9. The wall's picture has the light that its line lists, within a millionth of each color, and no
    pixel is negative, infinite or not a number.
+10. With `--peak`, no pixel of a saved wall has a color over the peak.
+11. A wall that's already within the peak is left exactly as it was.
 
 ## Other rules
 - A color's total is the sum of each pixel's value times its solid angle in steradians. The unit is
@@ -83,13 +84,15 @@
   more. `-0` is 0.
 - A rig's lines end with LF or CR LF, except perhaps the last. A CR by itself ends no line, and a
   byte order mark is refused. A comment may hold any bytes, and a rig may have no fixtures.
+- Spaces and tabs may surround a fixture's fields, and a line of nothing else is blank. A comment's
+  `#` has to begin its line, so an indented comment is refused.
 - A bad rig is refused with its first bad line, counting blank lines and comments. Of two lines with
   one name, the later is the bad one.
 - A maximum is rounded down, exactly, to the preset's whole units. A level is a percentage of that,
   rounded down to hundredths, or 0.00 if it's 0.
 - Each lamp goes to the nearest fixture that has its center within reach, edge included, and a tie
-  goes to the earlier line. Distances are rounded to hundredths of a degree. A reach isn't rounded,
-  and nor is a lamp's center, as it is in `show`.
+  goes to the earlier line. Distances are rounded to hundredths of a degree, and half a hundredth
+  rounds up. A reach isn't rounded, and nor is a lamp's center, as it is in `show`.
 - A fixture gives the sum of its lamps' light. If that sum's largest color is over the maximum, each
   color is multiplied by the maximum, divided by that largest color, and rounded down.
 - The wall gives the rest. A shortfall stays in its fixture's lamps' discs, in proportion to their
@@ -98,7 +101,12 @@
   centers and scaled to its light, so on a very narrow wall a sharp one leans toward the nearest.
 - Each of the wall's pixels is rounded to the nearest 32-bit float. If the picture then breaks rule 9,
   the light is refused as too bright or too dim. So that can depend on `--width` and on the rig.
+- `--peak` is written as a rig's number is, and is more than 0. It's compared exactly with each
+  stored 32-bit float, which may equal it. So 0.1 rules out the float nearest to it, which is larger.
+- A lamp that's over the peak still shows in its own direction, as bright as the peak allows.
+- A wall is refused for its peak only if a color, at the peak in every pixel, would still be short of
+  its listed light by more than a millionth.
 - `recall` gives the first failure that it finds, in this order: an option's value, a preset or rig
-  that can't be read, a `--wall` that's one of them, a damaged preset, a bad rig, and light that a
-  PFM file can't hold. None of those lists or writes anything. The wall is saved before the listing
-  is printed, and stays if that then fails.
+  that can't be read, a `--wall` that's one of them, a damaged preset, a bad rig, and light that
+  the peak or a PFM file can't hold. None of those lists or writes anything. The wall is saved before
+  the listing is printed, and stays if that then fails.
