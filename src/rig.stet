@@ -76,7 +76,7 @@ fn parse_name(field: [u8]) -> Text fails Problem {
 }
 
 // Returns a number in billionths.
-fn parse_number(field: [u8]) -> Int fails Problem {
+pub fn parse_number(field: [u8]) -> Int fails Problem {
   (whole, fraction) = (field.strip_prefix("-") else field).cut('.')
   var size = parse_digits(whole) * billion
   if fraction is some(digits) {
