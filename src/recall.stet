@@ -95,7 +95,7 @@ fn spread(light: Rgb, footprint: [F64]) -> Rgb {
 
 // Returns pieces of a disc, each with its cell and its solid angle. Testing the cells' centers
 // would miss a disc that's smaller than a cell.
-fn disc_footprint(disc: Disc, grid: Grid) -> List<(Int, F64)> {
+pub fn disc_footprint(disc: Disc, grid: Grid) -> List<(Int, F64)> {
   claim never panics except [floor]
   claim are_on(grid, result)
 

@@ -50,3 +50,7 @@ pub fn Rgb.excess_over(self, other: Rgb) -> Rgb {
 pub fn Rgb.max(self, other: Rgb) -> Rgb {
   Rgb { red: max(@red, other.red), green: max(@green, other.green), blue: max(@blue, other.blue) }
 }
+
+pub fn Rgb.min(self, other: Rgb) -> Rgb {
+  Rgb { red: min(@red, other.red), green: min(@green, other.green), blue: min(@blue, other.blue) }
+}

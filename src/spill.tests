@@ -1,0 +1,105 @@
+import ./painting { degrees_between, disc, gray, haze, is_close, paint, toward }
+import ./preset { Lamp, Lobe, Preset, Tint }
+import ./units { Totals }
+
+fn disc_at(axis: Direction, degrees: F64) -> Disc { Disc { axis, radius: degrees.to_radians() } }
+
+// Returns the radius, in degrees, of the disc that holds some light at some radiance.
+fn radius_for(light: F64, radiance: F64) -> F64 {
+  (1.0 - light / radiance / (2.0 * pi)).acos().to_degrees()
+}
+
+// One color is `inner` inside a disc, and `outer` from its edge to `reach`, give or take a cell.
+fn expect_disc(sky: Sky, channel: Int, shape: Disc, reach: F64, inner: F64, outer: F64) {
+  (radius, margin) = (shape.radius.to_degrees(), 1.5 * 180.0 / F64(sky.grid.rows))
+  for cell in 0..sky.light.size {
+    away = degrees_between(sky.grid.center(cell), shape.axis)
+    value = sky.radiance(cell).channel(channel)
+    if away < radius - margin { expect value.is_near(inner, 1e-9) }
+    if radius + margin < away <= reach { expect value.is_near(outer, 1e-9) }
+  }
+}
+
+test "a lamp grows until each color fits, even across the seam or over a pole" {
+  axis = each(toward(100.0, 30.0), toward(0.0, -10.0), toward(200.0, 85.0), toward(0.0, -90.0))
+  sun = Rgb { red: 3000.0, green: 500.0, blue: 4.0 }
+  before = paint(128, at => gray(1.0) + sun * disc(at, axis, 3.0))
+  var sky = copy before
+  keep_within(edit sky, 12.5, [disc_at(axis, 3.0)])
+
+  expect is_close(sky.total(), before.total(), 1e-12)
+  for channel in 0..2 {
+    radius = radius_for(before.total().channel(channel) - 4.0 * pi, 11.5)
+    expect_disc(sky, channel, disc_at(axis, radius), 180.0, 12.5, 1.0)
+  }
+
+  for cell, light in sky.light { expect light.blue == before.light[cell].blue }
+}
+
+test "each lamp's light stays around it, even inside a larger lamp" {
+  (sun, window, spot) = (toward(20.0, 0.0), toward(40.0, 0.0), toward(220.0, 20.0))
+  sun_only = paint(128, at => gray(100.0) * disc(at, sun, 2.0))
+  spot_only = paint(128, at => gray(1000.0) * disc(at, spot, 2.0))
+  var sky = paint(128, at => gray(4.0) * disc(at, window, 40.0))
+  for cell, edit light in sky.light { light += sun_only.light[cell] + spot_only.light[cell] }
+  keep_within(edit sky, 10.0, [disc_at(window, 40.0), disc_at(spot, 2.0), disc_at(sun, 2.0)])
+
+  expect_disc(sky, 0, disc_at(sun, radius_for(sun_only.total().red, 6.0)), 18.0, 10.0, 4.0)
+  expect_disc(sky, 0, disc_at(spot, radius_for(spot_only.total().red, 10.0)), 90.0, 10.0, 0.0)
+}
+
+test "a dark lamp doesn't show where a bright one overlaps its edge" {
+  (bright, dark) = (toward(0.0, 0.0), toward(55.0, 0.0))
+  var sky = paint(64, at => gray(11.0) * disc(at, bright, 35.0))
+  keep_within(edit sky, 10.0, [disc_at(bright, 35.0), disc_at(dark, 30.0)])
+  for cell, light in sky.light {
+    if degrees_between(sky.grid.center(cell), dark) < 5.0 { expect light == Rgb {} }
+  }
+}
+
+test "a glow is flattened, and every other cell has the same share of its room filled" {
+  before = paint(32, at => gray(20.0) * haze(at, toward(0.0, 40.0), 8.0))
+  var sky = copy before
+  keep_within(edit sky, 10.0, [])
+
+  expect is_close(sky.total(), before.total(), 1e-12)
+  share = sky.radiance(sky.light.size - 1).red / 10.0
+  for cell in 0..sky.light.size {
+    kept = min(before.radiance(cell).red, 10.0)
+    expect sky.radiance(cell).red.is_near(kept + share * (10.0 - kept), 1e-4)
+  }
+}
+
+type FewRows = Int where 8 <= it <= 24
+
+test "any sky ends up within the limit, with all the light that fits" (
+  amounts: [u32; 3],
+  lamps: List<Lamp>,
+  lobes: List<Lobe>,
+  rows: FewRows,
+  percent: u16,
+) {
+  set_time_limit(120s)
+  sharp = Lobe { azimuth: 0, depth: 0, focus: 255, tint: Tint { red: 1, green: 1, blue: 1 } }
+  preset = Preset {
+    totals: Totals { exponent: -7, units: amounts },
+    lamps: copy lamps.first_items(255),
+    lobes: lobes.first_items(254) + [sharp],
+  }
+
+  before = recall.draw(preset, rows)
+  limit = before.total().largest() / (4.0 * pi) * (F64(percent) + 50.0) / 100.0
+  var sky = copy before
+  keep_within(edit sky, limit, preset.lamps.map(lamp => lamp.disc()))
+
+  for channel in 0..3 {
+    fits = min(before.total().channel(channel), 4.0 * pi * limit)
+    expect sky.total().channel(channel).is_near(fits, 1e-12 * fits)
+
+    // No cell gets dimmer, except down to the limit.
+    for cell in 0..sky.light.size {
+      least = min(before.radiance(cell).channel(channel), limit)
+      expect least * (1.0 - 1e-15) <= sky.radiance(cell).channel(channel) <= limit * (1.0 + 1e-15)
+    }
+  }
+}
