@@ -4,6 +4,7 @@ import io
 import system
 import ./ball
 import ./listing
+import ./peak { Peak }
 import ./pfm
 import ./preset { Preset }
 import ./preset_file
@@ -31,6 +32,7 @@ data RecallOptions {
   rig: cli.File?,       // the fixtures, a line for each: name azimuth elevation reach maximum
   turn: Turn = 0.0,     // degrees to add to every azimuth
   width: Width = 1024,  // the width of the wall's picture
+  peak: Peak?,          // the brightest pixel value that the wall's panels can show
 }
 
 type Turn = F64 where -360.0 <= it <= 360.0, "has to be from -360 to 360"
@@ -42,7 +44,11 @@ Options is cli.Cli {
 }
 
 RecallOptions is cli.Cli {
-  wall as "--wall FILE", rig as "--rig FILE", turn as "--turn DEGREES", width as "--width PIXELS"
+  wall as "--wall FILE",
+  rig as "--rig FILE",
+  turn as "--turn DEGREES",
+  width as "--width PIXELS",
+  peak as "--peak VALUE"
 }
 
 // Each case holds the message for the user.
@@ -116,7 +122,7 @@ fn recall_preset(file: cli.File, options: RecallOptions) {
 
   turn = options.turn.floor_mod(360.0).to_radians()
   plan = stage.plan(preset, fixtures, turn)
-  picture = wall.picture(preset, plan, turn, options.width) catch e {
+  picture = wall.picture(preset, plan, turn, options.width, options.peak) catch e {
     fail Failure.bad_input("{file.text()}: {e}")
   }
 

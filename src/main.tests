@@ -342,3 +342,92 @@ test "a wall that can't be written is reported, and nothing is listed" with scen
       == CommandResult { exit_code: 3, stderr: "setlight: nowhere/wall: no such file or folder\n" }
   })
 }
+
+// Two lamps and a lobe, with totals of 1,136, 1,040 and 832.
+const sunny_body: List<u8> = concat([
+  [0, 112, 4, 0, 0, 16, 4, 0, 0, 64, 3, 0, 0, 2, 1],
+  [0, 32, 0, 64, 0, 2, 0, 112, 0, 100, 0, 80],
+  [0, 96, 0, 112, 0, 32, 0, 48, 0, 52, 0, 56],
+  [64, 64, 32, 0, 64, 68, 68, 0, 72],
+])
+
+fn write_peak_inputs() {
+  write_file("set", concat([['S', 'L', 2], sunny_body, [5, 78, 109, 41]]))
+  write_file("old", concat([['S', 'L', 1], sunny_body]))
+  write_file("black", concat([['S', 'L', 1], List.filled(15, u8(0))]))
+  write_file("both", "sun 45 45 5 800\n  window 135 10 10 400 \n")
+  write_file("sun", "sun 315 45 5 800\n")
+  write_file("indented", "sun 45 45 5 800\n  # the window\nwindow 135 10 10 400\n")
+}
+
+test "a peak that nothing is over changes neither the wall nor the listing" with scenarios {
+  total = "total              1136       1040        832\n"
+  sun = "sun                 752        598        361    94.00    74.75    45.12  1\n"
+  window = "window              138        162        177    34.50    40.50    44.25  2\n"
+  (arguments, peak, lines) = each(
+    ("set", "999999999.999999999", "wall               1136       1040        832\n{total}"),
+    (
+      "set --rig both",
+      "60.5",
+      "{sun}{window}wall                246        280        294\n{total}",
+    ),
+    (
+      "old --rig sun --turn -90 --width 64",
+      "1600",
+      "{sun}wall                384        442        471\n{total}",
+    ),
+    (
+      "black --width 16",
+      "0.000000001",
+      "wall                  0          0          0\ntotal                 0          0          0\n",
+    ),
+  )
+
+  listed = "fixture             red      green       blue    red %  green %   blue %  lamps\n"
+    + "{lines}One unit is 1e0 of a pixel value times a steradian.\n"
+  with_tool(() => {
+    write_peak_inputs()
+    expect run_command("recall {arguments} --wall plain") == CommandResult { stdout: listed }
+    expect run_command("recall {arguments} --wall wall --peak {peak}")
+      == CommandResult { stdout: listed }
+    expect read_file_bytes("wall") is some(file) and read_file_bytes("plain") == file
+  })
+}
+
+test "a wall that's over the peak is brought within it, and is listed as before" with scenarios {
+  with_tool(() => {
+    write_peak_inputs()
+    command = "recall set --wall wall --rig sun --turn -90 --width 64"
+    plain = run_command(command)
+    expect read_file_bytes("wall") is some(file) and not pfm.is_within(file, 100.0)
+    expect plain.exit_code == 0 and run_command("{command} --peak 100") == plain
+    expect read_file_bytes("wall") is some(file) and pfm.is_within(file, 100.0)
+  })
+}
+
+test "a peak has to be a rig's number that's more than 0" with scenarios {
+  with_tool(() => {
+    write_peak_inputs()
+    refused = run_command("recall set --wall wall --peak {each("0", "-2.5", "1e9")}")
+    expect refused.exit_code == 2 and refused.stderr.contains("--peak")
+    expect refused.stdout == "" and read_file_bytes("wall") is none
+  })
+}
+
+test "a refusal with a peak lists nothing, and leaves the wall as it was" with scenarios {
+  (arguments, reason) = each(
+    ("--peak 90", "set: the wall has more light than it can give with every pixel at the peak"),
+    (
+      "--rig indented --peak 999999999",
+      "indented: line 2: expected a name, an azimuth, an elevation, a reach and a maximum",
+    ),
+  )
+
+  with_tool(() => {
+    write_peak_inputs()
+    write_file("wall", "as it was")
+    expect run_command("recall set --wall wall --width 16 {arguments}")
+      == CommandResult { exit_code: 1, stderr: "setlight: {reason}\n" }
+    expect read_file_bytes("wall") == "as it was".bytes
+  })
+}

@@ -49,6 +49,14 @@ pub fn encode(sky: Sky) -> List<u8> {
   file
 }
 
+// Whether a file is a picture, and none of the values that it stores is over the limit.
+pub fn is_within(file: [u8], limit: F32) -> Bool {
+  header = read_header(file) catch _ { return false }
+  every i in 0..header.pixels.size / 4 {
+    float_at(header.pixels, 4 * i, header.is_little_endian) <= limit
+  }
+}
+
 type Length = Int where 1 <= it <= i32.max_value()
 type PixelSize = Int where it == 4 or it == 12
 

@@ -79,3 +79,10 @@ test "a sky that's written is read back, cell for cell" {
   again = read(encode(sky))
   for cell, light in sky.light { expect is_close(again.light[cell], light, 1e-7) }
 }
+
+test "every value is compared with a limit, and may equal it" {
+  var values = List.filled(12, F32(1.0))
+  values[each(0..12)] = 2.0
+  file = little_endian("PF\n2 2\n-1\n", values)
+  expect is_within(file, 2.0) and not is_within(file, F32(2.0).nextafter(0.0))
+}

@@ -1,27 +1,31 @@
 // The picture for a stage's LED wall, which has all the light that the fixtures don't give.
+import ./peak { Peak }
 import ./pfm
 import ./preset { Preset }
 import ./recall
 import ./sky { Sky }
 import ./sphere { Channel, Rgb }
+import ./spill
 import ./stage { Plan, Setting }
 import ./units
 
 pub type Width = Int where 16 <= it <= 4096 and it % 2 == 0, "has to be even, from 16 to 4096"
 
-pub type Unfit = too_bright | too_dim
+pub type Unfit = too_bright | too_dim | over_peak
 
 Unfit is Shown {
   fn text(self) -> LogLine {
     match self {
       :too_bright => "the wall's light is too bright for a PFM file"
       :too_dim => "the wall's light is too dim for a PFM file"
+      :over_peak => "the wall has more light than it can give with every pixel at the peak"
     }
   }
 }
 
 // Returns a PFM file. The plan has to be for this preset and this turn.
-pub fn picture(preset: Preset, plan: Plan, turn: F64, width: Width) -> List<u8> fails Unfit {
+pub fn picture(preset: Preset, plan: Plan, turn: F64, width: Width, peak: Peak?) -> List<u8>
+    fails Unfit {
   // Read as `reduce` would, which refuses a pixel that's negative, infinite or not a number, the
   // file has the wall's light to within a millionth of each color.
   claim if succeeds {
@@ -31,13 +35,24 @@ pub fn picture(preset: Preset, plan: Plan, turn: F64, width: Width) -> List<u8> 
     }
   }
 
+  var sky = draw(preset, plan, turn, width)
+  var file = pfm.encode(sky)
+  var if_short: Unfit = :too_dim
+
+  // The stored values decide, since rounding can take a pixel to either side of the peak.
+  if peak is some(panels) and not pfm.is_within(file, panels.limit()) {
+    spill.keep_within(edit sky, panels.limit(), preset.lamps.map(lamp => lamp.disc(turn)))
+    file = pfm.encode(sky)
+    if not pfm.is_within(file, panels.limit()) { panic("a full pixel rounds to the limit") }
+    if_short = :over_peak
+  }
+
   // Whether 32-bit floats can hold the light depends on each pixel, so the file is read back.
-  file = pfm.encode(draw(preset, plan, turn, width))
   saved = pfm.read(file) catch _ { fail :too_bright }
   total = saved.total()
   for channel in 0..3 {
     wanted = F64(plan.wall[channel]) * units.unit_size(preset.totals.exponent)
-    if not ((total.channel(channel) - wanted).abs() <= 1e-6 * wanted) { fail :too_dim }
+    if not ((total.channel(channel) - wanted).abs() <= 1e-6 * wanted) { fail if_short }
   }
 
   file

@@ -5,9 +5,15 @@ import ./units { Totals }
 
 const white = Tint { red: 1, green: 1, blue: 1 }
 
-fn wall_for(preset: Preset, rig_file: Str, degrees: F64, width: Width) -> List<u8> {
+fn wall_for(
+  preset: Preset,
+  rig_file: Str,
+  degrees: F64,
+  width: Width,
+  peak: Peak? = none,
+) -> List<u8> {
   turn = degrees.to_radians()
-  picture(preset, stage.plan(preset, rig.parse(rig_file), turn), turn, width)
+  picture(preset, stage.plan(preset, rig.parse(rig_file), turn), turn, width, peak)
 }
 
 // A lamp that's 30 degrees up, and 5.6 in radius.
@@ -105,4 +111,54 @@ test "light that they can just hold isn't" {
 test "a wall with no light is black, whatever the unit" {
   preset = each(one_lamp(127, [0, 0, 0]), one_lamp(-128, [5, 6, 7]))
   expect pfm.read(wall_for(preset, "all 0 0 180 1", 0.0, 16)).total() == Rgb {}
+}
+
+fn peak_of(text: Str) -> Peak { Peak.read(text) else panic("the peak is well written") }
+
+fn stored_values(file: [u8], width: Width) -> List<F64> {
+  pixels = file.last_items(12 * width * (width / 2))
+  List.filled_by(pixels.size / 4, i => F64(F32.from_bits(pixels.load_le32(4 * i))))
+}
+
+test "a lamp that's over the peak shows at the peak where it's turned to, with all its light" {
+  (preset, turn) = (one_lamp(-2, [100, 70, 60]), each(0.0, 200.0))
+  file = wall_for(preset, "key {turn} 30 5 0.5", turn, 128, peak_of("8"))
+  expect stored_values(file, 128).max() == 8.0
+
+  sky = pfm.read(file)
+  expect is_close(light_around(sky, turn), Rgb { red: 0.5, green: 0.35, blue: 0.3 }, 1e-3)
+  center = sky.radiance(sky.grid.cell_at(21, Int(turn * 128.0 / 360.0)))
+  expect is_close(center, Rgb { red: 8.0, green: 8.0, blue: 8.0 }, 1e-9)
+}
+
+test "a wall whose brightest value equals the peak is left as it was" {
+  // From 2 ^ 24 up, every 32-bit float is a whole number, which a peak can be.
+  preset = one_lamp(0, [each(9_000_001, 9_000_002, 9_000_003, 9_000_004), 5_000_000, 7])
+  plain = wall_for(preset, "", 0.0, 64)
+  brightest = Int(stored_values(plain, 64).max() else panic("a wall has pixels"))
+  expect wall_for(preset, "", 0.0, 64, peak_of("{brightest}")) == plain
+
+  lower = wall_for(preset, "", 0.0, 64, peak_of("{brightest - 1}.999999999"))
+  expect stored_values(lower, 64).max() == F64(F32(F64(brightest)).nextafter(0.0))
+}
+
+test "a wall is only refused if a color can't come within a millionth at the peak" {
+  // With every pixel at 1, a wall gives 12.5663706.
+  var amounts: [u32; 3] = [5, 5, 5]
+  channel = each(0..3)
+  for amount in [125_663_000, 125_663_706, 125_663_830] {
+    amounts[channel] = u32(amount)
+    file = wall_for(one_lamp(-7, amounts), "", 0.0, 16, peak_of("1"))
+    expect stored_values(file, 16).max() == 1.0
+  }
+
+  amounts[channel] = 125_663_833
+  expect wall_for(one_lamp(-7, amounts), "", 0.0, 16, peak_of("1")) fails :over_peak
+  expect wall_for(one_lamp(-7, amounts), "key 0 30 5 1", 0.0, 16, peak_of("1")).starts_with("PF")
+}
+
+test "light that 32-bit floats can't hold is refused with a peak too" {
+  peak = peak_of(each("0.000000001", "999999999.999999999"))
+  expect wall_for(one_lamp(each(38, 127), [0, 0, 1]), "", 0.0, 64, peak) fails :over_peak
+  expect wall_for(one_lamp(-44, [1, 0, 0]), "", 0.0, 64, peak) fails :too_dim
 }
