@@ -1,0 +1,97 @@
+#!/usr/bin/env python3
+"""Runs the built `recall` with and without --peak, and holds the two walls to the ticket's rules."""
+import math
+import os
+import random
+import struct
+import subprocess
+import sys
+from collections import Counter
+from fractions import Fraction
+from pathlib import Path
+
+sys.dont_write_bytecode = True
+from captures import PROGRAM
+from stages import has_light, random_rig, random_sources, read_wall, recall_with_rig
+from stages import save_preset, save_rig
+
+
+def largest_float_within(peak):
+    """Searches the 32-bit floats in order, and compares them exactly."""
+    def value(bits):
+        return struct.unpack("<f", struct.pack("<I", bits))[0]
+
+    bits = 0
+    for bit in reversed(range(31)):
+        if value(bits | 1 << bit) <= Fraction(peak):
+            bits |= 1 << bit
+    return value(bits)
+
+
+def brightest(rows):
+    return max(max(values) for _, values in rows)
+
+
+def check_peaks(exponent, turn, width, peaks_for):
+    """Tries the saved preset and rig with some peaks, and yields what became of each wall."""
+    listing = recall_with_rig(turn, width)
+    plain_file, plain = Path("wall").read_bytes(), read_wall(width)
+    light = [int(units) * 10.0**exponent for units in listing.splitlines()[-3].split()[1:]]
+    least, most = max(light) / (4 * math.pi), brightest(plain)
+    for value in peaks_for(least, most):
+        peak = f"{min(max(value, 1e-9), 999999999):.9f}"
+        limit = largest_float_within(peak)
+        Path("wall").unlink(missing_ok=True)
+        options = f"--wall wall --rig rig --turn {turn} --width {width} --peak {peak}".split()
+        ran = subprocess.run([PROGRAM, "recall", "preset", *options], capture_output=True, text=True)
+        if limit < least * (1 - 1e-6):
+            assert ran.returncode == 1 and ran.stdout == "" and "peak" in ran.stderr, ran
+            assert not os.path.exists("wall")
+            yield "refused"
+            continue
+
+        assert (ran.returncode, ran.stdout, ran.stderr) == (0, listing, ""), ran
+        if most <= Fraction(peak):
+            assert Path("wall").read_bytes() == plain_file, peak
+            yield "unchanged"
+            continue
+
+        rows = read_wall(width)
+        assert brightest(rows) <= Fraction(peak) and has_light(rows, light), peak
+
+        # What was over the peak is as bright as the peak allows, and nothing else is dimmer.
+        for (_, before), (_, after) in zip(plain, rows):
+            assert all(new >= old or new == limit for old, new in zip(before, after)), peak
+        yield "limited"
+
+
+def check_random_stage(seed):
+    print("stage", seed)
+    rng = random.Random(seed)
+    exponent = rng.choice([-16, -12, -9, -7, -3, 0])
+    totals = [rng.choice([0, 5, rng.randrange(10**9), 2**32 - 1]) for _ in range(3)]
+    lamps = random_sources(rng, rng.randint(0, 8), 65536, [0, 200, 9000, 65535])
+    lobes = random_sources(rng, rng.randint(0 if lamps else 1, 2), 256, [0, 60, 255])
+    save_preset(exponent, totals, lamps, lobes)
+    save_rig(random_rig(rng, rng.randint(0, 3), exponent))
+
+    def peaks_for(least, most):
+        near_least = [least * times for times in (0.5, 0.999998, 1, 1.001, rng.uniform(1, 30))]
+        return near_least + [math.sqrt(least * most), most - 1e-9, most, most + 1e-9]
+
+    turn = rng.choice([0, round(rng.uniform(-360, 360), 2)])
+    return check_peaks(exponent, turn, rng.choice([16, 18, 64, 128]), peaks_for)
+
+
+def check_widest_wall(lamp_count, lamp_sizes, lobe_count):
+    rng = random.Random(0)
+    lamps = random_sources(rng, lamp_count, 65536, lamp_sizes)
+    save_preset(-7, [2**32 - 1] * 3, lamps, random_sources(rng, lobe_count, 256, [0, 60, 255]))
+    save_rig([])
+    assert list(check_peaks(-7, 12.3, 4096, lambda least, _: [1.05 * least])) == ["limited"]
+
+
+if __name__ == "__main__":
+    outcomes = Counter(outcome for seed in range(150) for outcome in check_random_stage(seed))
+    assert all(outcomes[kind] >= 100 for kind in ("refused", "unchanged", "limited")), outcomes
+    check_widest_wall(16, [0, 200, 3000], 8)  # slow/largest_peak.py has the most sources.
