@@ -101,6 +101,11 @@ fn recall_preset(file: cli.File, options: RecallOptions) {
     }
   }
 
+  // No wall is saved with a value over the peak.
+  claim before io.save(_, bytes, _) {
+    if options.peak is some(panels) { pfm.is_within(bytes, panels.limit()) }
+  }
+
   // A refusal lists nothing and writes nothing.
   claim if fails Failure.bad_input(_) | Failure.bad_options(_) {
     io.save never called and print never called

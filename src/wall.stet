@@ -35,6 +35,24 @@ pub fn picture(preset: Preset, plan: Plan, turn: F64, width: Width, peak: Peak?)
     }
   }
 
+  // No value in the file is over the peak.
+  claim if succeeds {
+    if peak is some(panels) { pfm.is_within(result, panels.limit()) }
+  }
+
+  // A wall that's already within the peak is the same file as with no peak, and the peak is never
+  // the reason for refusing it.
+  spec plain = pfm.encode(draw(preset, plan, turn, width))
+  spec is_left = if peak is some(panels) { pfm.is_within(plain, panels.limit()) } else { true }
+  spec can_hold_plain = pfm.read(plain) succeeds and every channel in 0..3 {
+    spec listed = F64(plan.wall[channel]) * units.unit_size(preset.totals.exponent)
+    (pfm.read(plain).total().channel(channel) - listed).abs() <= 1e-6 * listed
+  }
+
+  claim if is_left and succeeds { result == plain }
+  claim if is_left and can_hold_plain { succeeds }
+  claim if fails Unfit.over_peak { not is_left }
+
   var sky = draw(preset, plan, turn, width)
   var file = pfm.encode(sky)
   var if_short: Unfit = :too_dim
