@@ -40,7 +40,7 @@ file is held in memory.
 
 ## Recalling a preset on a stage
 
-    setlight recall PRESET --wall FILE [--rig FILE] [--turn DEGREES] [--width PIXELS]
+    setlight recall PRESET --wall FILE [--rig FILE] [--turn DEGREES] [--width PIXELS] [--peak VALUE]
 
 `recall` divides a preset's light between a stage's fixtures and its LED wall. `--turn` is added to
 every azimuth first, and is from -360 to 360. Each line of a rig is a fixture:
@@ -66,6 +66,30 @@ refused with 1, as a bad rig is. NOTES.md has the exact rules.
 
 A usual preset takes about 0.1 s, or under a second and 300 MB at a width of 4096. The slowest, with
 255 lamps that each fill half the sphere and 255 lobes, takes about 90 s and 700 MB at that width.
+
+### Keeping within the panels' peak
+
+    setlight recall set.light --wall wall.pfm --rig stage.txt --peak 12.5
+
+`--peak` is the brightest pixel value that the panels can show. It's written as a rig's numbers are,
+and is more than 0. No stored red, green or blue is then over it. A wall that has nothing over it is
+saved byte for byte as it would be without the option, and the listing never changes.
+
+The wall still gives all the light that its line lists, so what's over the peak is moved:
+- **A lamp that's too bright grows.** It stays at the peak in its own direction, and the rest of its
+  light fills the nearest pixels up to the peak, so a sun becomes a wider disc. Discs cross the seam
+  and the poles. Where they meet, the smaller lamp is placed first and the other flows around it.
+- **Each color grows by itself.** A warm sun far over the peak has a white middle, and a yellow and
+  red rim. Together they have the sun's color.
+- **A glow that's too bright is flattened** at the peak, and the rest of its light lifts the whole
+  wall, like a haze. Each pixel rises by the same share of its way to the peak.
+
+With every pixel at the peak, a wall gives 4π (about 12.57) times the peak in each color. If it needs
+more, `recall` refuses with 1. So the least peak is the largest number on the `wall` line, times the
+unit, over 4π. Stronger fixtures bring that down.
+
+Each lamp that's over the peak adds up to about 0.15 s at a width of 4096, and 0.01 s at the default.
+The slowest preset above takes about four and a half minutes with a peak that it only just fits.
 
 ## What's proved
 - **The totals.** After a preset is made, encoded and decoded, its lamps and lobes add up to exactly
@@ -96,6 +120,10 @@ A usual preset takes about 0.1 s, or under a second and 300 MB at a width of 409
   and printing the listing are only tested.
 - **Which fixture takes a lamp.** It's the nearest one that reaches it, and the earliest in a tie.
   The turn, and measuring and rounding each distance, are only tested.
+- **A wall within the peak.** If none of its stored values is over the peak, its picture is exactly
+  the one that's drawn with no peak, and it's refused only if that one would be. Reading the peak,
+  rounding it down to a 32-bit float, the scan of the stored values, and that the command saves this
+  very picture, are only tested.
 - **The inputs.** `reduce` saves nothing to a path until it has been found not to be the picture, nor
   `recall` until it's found to be neither the preset nor the rig. Files are changed in no other way.
   Another program could still move a link after that check. When `recall` refuses an input or an
@@ -109,7 +137,8 @@ A usual preset takes about 0.1 s, or under a second and 300 MB at a width of 409
 ## What's checked on every run
 Before the wall's picture is saved, it's read back as `reduce` would read it. It's refused unless it
 has the light that its line lists, within a millionth of each color, and no pixel is negative,
-infinite or not a number.
+infinite or not a number. With `--peak`, the bytes are also scanned for a value over the peak, and
+it's proved that none are saved unless that scan finds nothing.
 
 These are facts about floats that aren't proved. If one were false, the command would panic.
 - The totals have a unit (`exponent_for`), and fit their fields (`rounded`).
@@ -119,6 +148,9 @@ These are facts about floats that aren't proved. If one were false, the command 
 - Each fitted direction, size and color fits its field (`nearest`).
 - A lamp is drawn on the grid (`floor`).
 - A lamp is at most 180 degrees from a fixture (`distance`).
+- A peak's nearest float can be counted in billionths (`Peak.limit`).
+- A pixel is at most half a turn from a lamp (`rings_around`).
+- Once the light that's over the peak has been moved, no stored value is over it (`wall.picture`).
 
 ## What's only tested
 - That those checks pass. They're tried on generated scenes, and on pictures of odd shapes whose
@@ -143,3 +175,8 @@ These are facts about floats that aren't proved. If one were false, the command 
   a wall is only refused when rounding its pixels to 32 bits loses light.
 - That `recall`'s listing and the saved wall agree with a separate program's model, on 150 random
   stages and on the widest wall. The slowest preset is in slow/largest_wall.py, which is run by hand.
+- That a lamp over the peak shows at the peak in its own direction, and the look that's described
+  above. That a wall is only refused for its peak when it can't give its light, and that the listing
+  is the same. A separate program compares the stored values with the peak exactly, on 150 random
+  stages with nine peaks each and on the widest wall. The slowest preset is in slow/largest_peak.py,
+  which is run by hand.
