@@ -89,7 +89,7 @@ more, `recall` refuses with 1. So the least peak is the largest number on the `w
 unit, over 4π. Stronger fixtures bring that down.
 
 Each lamp that's over the peak adds up to about 0.15 s at a width of 4096, and 0.01 s at the default.
-The slowest preset above takes about four and a half minutes with a peak that it only just fits.
+The slowest preset above takes about four minutes with a peak that it only just fits.
 
 ## What's proved
 - **The totals.** After a preset is made, encoded and decoded, its lamps and lobes add up to exactly
