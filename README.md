@@ -92,53 +92,52 @@ Each lamp that's over the peak adds up to about 0.15 s at a width of 4096, and 0
 The slowest preset above takes about four minutes with a peak that it only just fits.
 
 ## What's proved
-- **The totals.** After a preset is made, encoded and decoded, its lamps and lobes add up to exactly
-  the measured red, green and blue. Each of those is the sum of the grid's cells, rounded to the
-  nearest unit, in the unit that gives the largest nine digits. That sum is within two parts in a
-  billion of the exact one, if it's between 1e-14 and 1e45 and no cell is negative. Turning pixels
-  into cells, and that the command saves these very bytes, are only tested.
-- **No negative light.** No source of any preset has a negative amount, and no direction gets
-  negative light when any preset is drawn on any grid. That it's never NaN is only tested.
-- **The seam.** A cell's neighbors are just the cells that touch it once the picture's edges are
-  joined. A lamp's patch takes in every neighbor that's free and bright enough, so it never stops at
-  the seam. The background that brightness is measured against, and which patches become lamps,
-  are only tested.
+These rules are proved of the code that computes. It's only tested that the command reads the right
+values from your options, picture and rig, and that it saves and prints just what was computed. The
+picture is first turned into a grid of cells, and that too is only tested.
+
+- **The totals.** When a preset is read back, its lamps and lobes add up to exactly the measured red,
+  green and blue. Each of those is the sum of the cells, rounded to the nearest unit, and the unit
+  gives the largest of them nine digits. Before it's rounded, the sum is right to two parts in a
+  billion, if it's between 1e-14 and 1e45 and no cell is negative.
+- **No negative light.** No lamp or lobe has negative light, and nor does any direction when a preset
+  is drawn. The proof leaves out values that aren't numbers, and the light that `--peak` moves. For
+  the wall, both are checked on every run.
+- **The seam.** The picture's left and right edges are joined. A bright patch spreads to every cell
+  that touches it, is bright enough and isn't already in a patch, so the seam never stops it. The
+  background that brightness is measured against, and which patches become lamps, are only tested.
 - **No cell is in two lamps,** or twice in one.
-- **The budget.** An encoded preset, with its checksum, is never larger than its budget, and decodes
-  to the same preset.
-- **The choice of lamps.** Of the lamps that are found, every number that fits is tried, up to 255,
-  and none of those presets misplaces less light than the one that's chosen. The list of mixes for a
-  budget gives each as many lobes as fit, up to 32. How many lobes a preset then gets, their fit, and
-  measuring the misplaced light are only tested.
-- **Damaged presets.** An encoded preset is refused if any one of its bytes is changed, including
-  the version, or if it's cut short or lengthened. Which reason is given, and that `show` then
-  exits with 1 and lists nothing, are only tested.
-- **Fixtures and the wall.** No fixture is asked for more than its maximum, which is rounded down
-  exactly to whole units. The fixtures and the wall add up to the preset's totals, and none of them
-  has negative light. Each fixture gives the sum of its lamps' light, dimmed by the rule above if
-  it has to be, and its levels are that light's percentages, rounded down. Reading the rig's numbers
-  and printing the listing are only tested.
+- **The budget.** A preset, with its checksum, is never larger than its budget, and reads back as the
+  same preset.
+- **The number of lamps.** Of the lamps that are found, every number that fits is tried, up to 255,
+  and the preset that misplaces the least light is chosen. That the strongest lamps are the ones
+  kept, the number and fit of the lobes, and measuring the misplaced light are only tested.
+- **Damaged presets.** A preset that `reduce` writes is refused if any one of its bytes is changed,
+  including the version, or if it's cut short or lengthened. Which reason is given is only tested.
+- **Fixtures and the wall.** No fixture is asked for more than its maximum, which is rounded down to
+  whole units. The fixtures' light and the wall's add up to the preset's totals, and none is negative.
+  Each fixture gives the sum of its lamps' light, dimmed alike in all three colors if that's over its
+  maximum. Its levels are percentages of the maximum, rounded down.
 - **Which fixture takes a lamp.** It's the nearest one that reaches it, and the earliest in a tie.
   The turn, and measuring and rounding each distance, are only tested.
-- **A wall within the peak.** If none of its stored values is over the peak, its picture is exactly
-  the one that's drawn with no peak, and it's refused only if that one would be. Reading the peak,
-  rounding it down to a 32-bit float, the scan of the stored values, and that the command saves this
-  very picture, are only tested.
-- **The inputs.** `reduce` saves nothing to a path until it has been found not to be the picture, nor
-  `recall` until it's found to be neither the preset nor the rig. Files are changed in no other way.
-  Another program could still move a link after that check. When `recall` refuses an input or an
-  option, it has saved nothing and listed nothing.
-- **No crashes.** No bytes can crash the reading of a picture or a rig, or the decoding or listing of
-  a preset. No picture can crash the finding of lamps or the fitting of lobes. Making the preset,
-  rendering the ball and dividing light among fixtures can only crash at the checks below. This
-  leaves out running out of memory, the wall's picture and `recall`'s listing, and the handling of
-  options, files and messages in src/main.stet. No run is proved to finish.
+- **The peak.** The wall's stored values are scanned, and it's only saved if the scan finds none over
+  the peak. If it finds none to begin with, the peak changes nothing: the picture is the same as with
+  no peak, and is refused only if that one would be. The scan itself, rounding the peak down to a
+  32-bit float, and where the light over the peak goes are only tested.
+- **Your files.** Before each save, `reduce` has found that the path isn't the picture, and `recall`
+  that it's neither the preset nor the rig. Files are changed in no other way. Another program could
+  still move a link after that check. When `recall` refuses an input or an option, it has saved
+  nothing and listed nothing.
+- **No crashes.** No bytes can crash the reading of a picture, a rig or a preset, or the listing of a
+  preset. No picture can crash the finding of lamps or the fitting of lobes. Making the preset,
+  rendering the ball and dividing light among fixtures can only crash at the checks below. The proof
+  leaves out running out of memory, the wall's picture (with or without a peak), `recall`'s listing,
+  and the handling of options, files and messages. No run is proved to finish.
 
 ## What's checked on every run
 Before the wall's picture is saved, it's read back as `reduce` would read it. It's refused unless it
 has the light that its line lists, within a millionth of each color, and no pixel is negative,
-infinite or not a number. With `--peak`, the bytes are also scanned for a value over the peak, and
-it's proved that none are saved unless that scan finds nothing.
+infinite or not a number. With `--peak`, it's also scanned for a value over the peak.
 
 These are facts about floats that aren't proved. If one were false, the command would panic.
 - The totals have a unit (`exponent_for`), and fit their fields (`rounded`).
