@@ -68,3 +68,96 @@ README.md or NOTES.md allows each of these. I tried them, and they could hurt a 
 - Piped inputs, a picture that's cut short or doubled, a rig that's doubled or is a preset, a link
   from one output to the other, a full disk, a refusal over an old wall, and four runs that save one
   wall at once.
+
+## 2027-01-08, a second look
+
+Two more bugs, both in which sources become lamps. The totals were right in each. I saw no panic or
+lost data. The code hasn't changed since the review above, and I didn't try its findings again.
+
+### Bugs
+
+**3. A large window makes `reduce` lose a small, bright lamp on the other side of the room.** This
+room of 0.1 has a window of 80 by 40 degrees and brightness 200. A lamp of radius 2 and brightness
+10000 is 140 degrees from the window's middle, and has 17% of the light.
+
+    python3 - <<'END'
+    import struct
+    from math import hypot
+    with open('room.pfm', 'wb') as out:
+        out.write(b'Pf\n1024 512\n-1.0\n')
+        for y in range(512):
+            for x in range(1024):
+                a, e = (x + .5) * 360 / 1024, (y + .5) * 180 / 512 - 90
+                room = 200 if abs(a - 180) < 40 and abs(e) < 20 else 0.1
+                out.write(struct.pack('<f', 10000 if hypot(a - 40, e) < 2 else room))
+    END
+    setlight reduce room.pfm --preset set.light --ball ball.png
+    echo 'key 40 0 10 100' > stage.txt
+    setlight recall set.light --wall wall.pfm --rig stage.txt
+
+The right answer is that lamp, with lobes for the window. SPEC.md says that bright sources are pulled
+out as discs, README.md that the mix that misplaces the least light is chosen, and NOTES.md that this
+window becomes lobes. Without the window, the lamp is found.
+
+But the preset has no lamps, even with `--budget 5000`. The fixture that's aimed at the lamp stays at
+0%, and the wall has a smear that's 385 where the lamp was 10000. If the lamp is 15000 instead, it's
+kept, but the window becomes a disc of radius 36, which NOTES.md rules out: "A source is a lamp only
+if that misplaces less light".
+
+| Lamp's brightness | What `reduce` wrote                | Misplaced | The right answer misplaces |
+|-------------------|------------------------------------|-----------|----------------------------|
+| 10000             | no lamps, in 256 bytes             | 19.9%     | 8.7%, in 250 bytes         |
+| 15000             | the lamp and a disc, in 55 bytes   | 22.8%     | 8.1%, in 250 bytes         |
+
+I made the right presets by hand, from the lamp and the lobes that `reduce` gives the window alone
+at `--budget 244`. My measure of misplaced light agrees with the program's on its own presets.
+NOTES.md's "The strongest lamps are kept" may cover the first row to the letter, but the source that's
+stronger than this lamp isn't kept either. A window of 50 by 30 degrees loses a lamp with 5% of the
+light in the same way.
+
+**4. Separate lamps in a group are lost, and sometimes all of them.** This ceiling has seven even
+softboxes of brightness 50 in a room of 0.1. Each has a radius of 18 degrees, and the narrowest gap
+between two is over 5 degrees.
+
+    python3 - <<'END'
+    import struct
+    from math import *
+    lamps = [(0, pi / 2)] + [(i * pi / 3, pi / 4) for i in range(6)]
+    with open('room.pfm', 'wb') as out:
+        out.write(b'Pf\n512 256\n-1.0\n')
+        for y in range(256):
+            for x in range(512):
+                a, e = (x + .5) * pi / 256, (y + .5) * pi / 256 - pi / 2
+                near = max(sin(e) * sin(E) + cos(e) * cos(E) * cos(a - A) for A, E in lamps)
+                out.write(struct.pack('<f', 50 if near > cos(radians(18)) else 0.1))
+    END
+    setlight reduce room.pfm --preset set.light --ball ball.png
+
+The right answer is seven lamps. Each is 500 times as bright as all that it touches, has 14% of the
+light, and is half the radius at which NOTES.md lets a source be taken for background. One of them
+alone is found. A preset with the seven and one lobe takes 115 bytes and misplaces 0.6%.
+
+But `reduce` lists no lamps and misplaces 19.5%, so a fixture that's aimed at one stays at 0%. With
+`--budget 5000` there are still none. With a radius of 14, and gaps of 13 degrees, it lists six and
+loses the one overhead. Small lamps are lost too. Of 99 lamps of radius 3, in 11 columns 12 degrees
+apart and 9 rows 10 degrees apart, it lists 4 at `--budget 2000`.
+
+### For the owner to decide
+- **A sun with strong glare can be two lamps, one inside the other, even on the seam.** Take a 2048
+  by 1024 sky of 1 and ground of 0.2, plus 500000 (1 + (d / 0.2)^2)^-0.75 at d degrees from azimuth 0,
+  elevation 35. It gives lamps of radius 0.95 and 7.43, and the glare is lamp 1. NOTES.md allows this
+  for a hot spot. Seven suns whose glare falls off faster were each one lamp.
+
+### What I tried
+- 500 scenes of up to six known discs, and 1200 with one lamp a few pixels wide, many on the seam or
+  at a pole. Each small lamp, and each disc with at least 2% of the light, was found once and in its
+  place. Single discs of radius up to 33, tubes, soft spots, and rows, rings and grids of lamps.
+- 150 mixed scenes at nine budgets each. More bytes never misplaced over 2 points more of the light.
+- 3000 hand-made presets with fields at their extremes, on narrow, turned walls, with and without a
+  peak. None was refused, no value was over the peak, and no pixel was dimmed to below it.
+- 150 pictures, each as flat and packed Radiance and as PFM in both byte orders, with LF or CR LF
+  and with header lines that look like a size or a format. All four gave the same preset.
+- Outputs that name an input by a hard link, `..` through a link, `/dev/stdin` or `/dev/stdout`. No
+  input was overwritten. Also `-`, a named pipe, a closed output, and odd numbers in a rig.
+- 260 lamps of pure colors, also near the smallest float (under 7 s), and a rig of 300,000 fixtures
+  (under 2 s).
