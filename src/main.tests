@@ -1,5 +1,6 @@
 // These tests run the real main on a simulated machine.
 import server/scenarios { CommandResult, read_file_bytes, run_command, write_file }
+import ./painting { disc, gray, paint, toward, window }
 
 fn with_tool(scene: fn()) { scenarios.run(main, autostart: false, scene) }
 
@@ -429,5 +430,40 @@ test "a refusal with a peak lists nothing, and leaves the wall as it was" with s
     expect run_command("recall set --wall wall --width 16 {arguments}")
       == CommandResult { exit_code: 1, stderr: "setlight: {reason}\n" }
     expect read_file_bytes("wall") == "as it was".bytes
+  })
+}
+
+// The pictures below have a room of this brightness.
+const dim_room = 0.1720588207244873
+
+// Reduces a picture at the default budget, and returns what `recall` then lists for a rig.
+fn listing_for(picture: Sky, fixtures: Str) -> Text {
+  write_file("in", pfm.encode(picture))
+  write_file("rig", fixtures)
+  expect run_command("reduce in --preset set --ball ball").exit_code == 0
+  run_command("recall set --wall wall --rig rig --width 64").stdout
+}
+
+test "a fixture gets the lamp across the room from a large window" with scenarios {
+  set_time_limit(120s)
+  (brightness, wall, total) =
+    each((2100.0, 231_776_620, 232_776_620), (4000.0, 250_059_960, 251_059_960))
+  picture = paint(32, at => {
+    lamp = brightness * disc(at, toward(42.0, 3.0), 2.0)
+    gray(max(dim_room, lamp + 200.188232421875 * window(at, 180.0, 0.0, 80.0, 40.0)))
+  })
+
+  listed = """
+    fixture             red      green       blue    red %  green %   blue %  lamps
+    key             1000000    1000000    1000000   100.00   100.00   100.00  1
+    window                0          0          0     0.00     0.00     0.00  -
+    wall          {wall}  {wall}  {wall}
+    total         {total}  {total}  {total}
+    One unit is 1e-6 of a pixel value times a steradian.
+
+    """
+
+  with_tool(() => {
+    expect listing_for(picture, "key 42 3 10 1\nwindow 180 0 60 1\n") == listed
   })
 }

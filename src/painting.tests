@@ -32,6 +32,13 @@ pub fn turned(sky: Sky, columns: Int) -> Sky {
   moved
 }
 
+// This is 1 between two meridians and two parallels, and 0 elsewhere.
+pub fn window(at: Direction, azimuth: F64, elevation: F64, width: F64, height: F64) -> F64 {
+  right = (sphere.azimuth(at).to_degrees() - azimuth + 180.0).floor_mod(360.0) - 180.0
+  up = sphere.elevation(at).to_degrees() - elevation
+  if 2.0 * right.abs() < width and 2.0 * up.abs() < height { 1.0 } else { 0.0 }
+}
+
 // These two are 1 on their axes, and fall to 0.
 pub fn disc(at: Direction, axis: Direction, radius: F64) -> F64 {
   if degrees_between(at, axis) <= radius { 1.0 } else { 0.0 }

@@ -1,5 +1,5 @@
 import math
-import ./painting { degrees_between, disc, gray, haze, is_close, paint, toward }
+import ./painting { degrees_between, disc, gray, haze, is_close, paint, toward, window }
 import ./scenes { Scene }
 import ./sphere { Rgb }
 
@@ -45,6 +45,19 @@ test "a budget with room for everything doesn't force in a lamp that fits badly"
   axis = toward(0.0, 0.0)
   ring = paint(32, at => gray(1.0 + 1000.0 * (disc(at, axis, 30.0) - disc(at, axis, 20.0))))
   expect reduce(ring, 322).misplaced <= reduce(ring, 321).misplaced
+}
+
+test "a large window becomes lobes, and a lamp across the room is kept" {
+  set_time_limit(120s)
+  (brightness, budget) = each((10_000.0, 256), (15_000.0, 256), (10_000.0, 5000))
+  axis = toward(40.0, 0.0)
+  sky = paint(256, at => {
+    gray(0.1 + 200.0 * window(at, 180.0, 0.0, 80.0, 40.0) + brightness * disc(at, axis, 2.0))
+  })
+
+  reduction = reduce(sky, budget)
+  [lamp] = reduction.preset.lamps else panic("expected one lamp")
+  expect degrees_between(lamp.disc().axis, axis) < 0.5 and reduction.misplaced < 0.1
 }
 
 test "a lamp in the dark needs no lobes, and a black picture needs nothing" {
