@@ -60,6 +60,54 @@ test "a large window becomes lobes, and a lamp across the room is kept" {
   expect degrees_between(lamp.disc().axis, axis) < 0.5 and reduction.misplaced < 0.1
 }
 
+// Returns the least light that any choice of a sky's lamps misplaces, by trying them all.
+fn least_misplaced(sky: Sky, budget: Budget) -> F64 {
+  (found, coarse) = (lamps.find(sky), sky.coarsened(coarse_rows))
+  var least = 1.0
+  for mask in 0..1 << found.size {
+    var kept = List<Found>()
+    for i, lamp in found {
+      if ((mask >> i) & 1) == 1 { kept.push(lamp) }
+    }
+
+    room_for_lobes = (budget - preset_file.size_for(kept.size, 0)) / lobe_size
+    if room_for_lobes < 1 { continue }
+    glow = lobes.fit(without(kept, sky.grid, coarse), room_for_lobes)
+    preset = Preset.of(Totals.of(sky.total()), kept.map(lamp => (lamp.disc, lamp.light)), glow)
+    least = min(least, coarse.misplaced_in(recall.draw(preset, coarse_rows)))
+  }
+
+  least
+}
+
+table Kind | width: F64 | height: F64 {
+  large    | 80.0       | 40.0
+  bulb     | 6.0        | 6.0
+  medium   | 50.0       | 30.0
+  pane     | 24.0       | 24.0
+  tube     | 36.0       | 6.0
+}
+
+type Strength = Int where 1 <= it <= 30
+data Source { kind: Kind, strength: Strength }
+
+test "no other choice of lamps misplaces much less light" (sources: [Source; 4], spare: u8) {
+  set_time_limit(120s)
+  sky = paint(64, at => {
+    var level = 0.1
+    for i, Source { kind, strength } in sources {
+      shape =
+        window(at, 90.0 * F64(i), if i % 2 == 0 { 25.0 } else { -25.0 }, kind.width, kind.height)
+      level += 1e4 * F64(strength) / (kind.width * kind.height) * shape
+    }
+
+    gray(level)
+  })
+
+  budget = min_budget + lamp_size + Int(spare) / 2
+  expect reduce(sky, budget).misplaced <= least_misplaced(sky, budget) + 0.02
+}
+
 test "a lamp in the dark needs no lobes, and a black picture needs nothing" {
   lone = reduce(
     paint(64, at => Rgb { red: 0.3, blue: 7.0 } * disc(at, toward(0.0, 0.0), 9.0)),
