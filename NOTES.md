@@ -24,6 +24,7 @@
    pixel is negative, infinite or not a number.
 10. With `--peak`, no pixel of a saved wall has a color over the peak.
 11. A wall that's already within the peak is left exactly as it was.
+12. A source that's better as lobes doesn't cost me a weaker lamp.
 
 ## Other rules
 - A color's total is the sum of each pixel's value times its solid angle in steradians. The unit is
@@ -65,9 +66,11 @@
   light, or to either if they tie.
 - Lamps are found on a grid of at most 1024 by 512, so two with a gap of under about 0.7
   degrees may be taken as one.
-- The strongest lamps are kept. Every number of them that fits is tried, up to 255, and the one that
-  misplaces the least light on a grid of 5.6 degrees wins. The light of a lamp that's left out goes
-  into the glow. There's always room for one lobe.
+- Every number of lamps that fits is tried, up to 255, with the strongest sources. So are the sources
+  that are estimated to gain most from being discs, if they promise 0.1% of the light more. With a
+  budget of up to 90 bytes, so is every choice among the six strongest. The preset that misplaces
+  the least light on a grid of 5.6 degrees wins, and lists its lamps strongest first.
+- The light of a lamp that's left out goes into the glow. There's always room for one lobe.
 - A preset has at most 255 lamps and 32 lobes, and stops adding lobes once they fit to 0.5%, so it may
   be smaller than its budget. A black picture's preset has no sources.
 - `show` checks a preset's version, its size, its checksum and that its light has a source, in that

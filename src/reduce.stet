@@ -1,8 +1,9 @@
 // Reduces a sky to a preset, and divides the byte budget between lamps and lobes.
 //
-// Each way to divide it is tried: the strongest lamps are kept, and the bytes that remain go to
+// Each way to divide it is tried: some sources are kept as lamps, and the bytes that remain go to
 // lobes, which are fitted to everything else. The preset that misplaces the least light wins.
 import parallel
+import ./choices { are_among }
 import ./lamps { Found, lie_on }
 import ./lobes
 import ./preset { Preset }
@@ -25,6 +26,10 @@ const coarse_rows = 32
 // The glow is meant to be broad. More lobes than this would mostly trace texture.
 const max_lobes = 32
 
+// If no more lamps than this fit, the lobes are so few that `choices.gain` is a poor guide, and so
+// quick to fit that many choices can be tried instead.
+const few_lamps = 4
+
 // `misplaced` is the share of the light that the preset sends from the wrong direction.
 pub data Reduction { preset: Preset, misplaced: F64 }
 
@@ -44,11 +49,10 @@ pub fn reduce(sky: Sky, budget: Budget) -> Reduction {
   claim preset_file.encode(result.preset).size <= budget
   claim every other in candidates(sky, budget) { not (other.misplaced < result.misplaced) }
 
-  tried = candidates(sky, budget)
-  tried.min_by(reduction => reduction.misplaced) else panic("there's always a split")
+  best_of(candidates(sky, budget))
 }
 
-// Returns a preset for each way to divide the budget.
+// Returns a preset for each way to divide the budget, and for each likely choice of lamps.
 fn candidates(sky: Sky, budget: Budget) -> List<Reduction> {
   proved require sky.grid.rows % coarse_rows == 0
 
@@ -59,26 +63,98 @@ fn candidates(sky: Sky, budget: Budget) -> List<Reduction> {
     }
   }
 
-  totals = Totals.of(sky.total())
-  coarse = sky.coarsened(coarse_rows)
-  found = lamps.find(sky)
-  ways = splits(budget, found.size)
-  glows = fit_glows(ways, found, sky.grid, coarse)
-  List.filled_by(ways.size, way => {
-    discs = found[..ways[way].lamps].map(lamp => (lamp.disc, lamp.light))
-    preset = Preset.of(totals, discs, glows[way])
-    Reduction { preset, misplaced: coarse.misplaced_in(recall.draw(preset, coarse_rows)) }
+  capture = Capture {
+    totals: Totals.of(sky.total()),
+    fine: sky.grid,
+    coarse: sky.coarsened(coarse_rows),
+    found: lamps.find(sky),
+  }
+
+  ways = splits(budget, capture.found.size)
+  tried = capture.reductions(ways.map(split => Mix {
+    lamps: List.filled_by(split.lamps, source => source),
+    lobes: split.lobes,
+  }))
+
+  // A source that's better as lobes mustn't keep a weaker one from being a lamp.
+  gains = capture.gains(tried)
+  best_count = best_of(tried).preset.lamps.size
+  is_tight = budget < preset_file.size_for(few_lamps + 1, 1)
+  var others = List<Mix>()
+  for split in ways {
+    invariant every mix in others {
+      capture.allows(mix) and preset_file.size_for(mix.lamps.size, mix.lobes) <= budget
+    }
+
+    for kept in choices.beyond_strongest(split.lamps, gains, best_count, is_tight) {
+      invariant every mix in others {
+        capture.allows(mix) and preset_file.size_for(mix.lamps.size, mix.lobes) <= budget
+      }
+
+      others.push(Mix { lamps: kept, lobes: split.lobes })
+    }
+  }
+
+  tried + capture.reductions(others)
+}
+
+// What's measured of a sky. Its sources were found on the fine grid.
+type Capture { totals: Totals, fine: Grid, coarse: Sky, found: List<Found> }
+  claim @coarse.grid.rows == coarse_rows and lie_on(@fine, @found)
+
+// Which sources are lamps, and the most lobes that the rest may have.
+data Mix { lamps: List<Int>, lobes: Size }
+
+spec fn Capture.allows(self, mix: Mix) -> Bool {
+  are_among(mix.lamps, @found.size)
+    and mix.lamps.size <= preset.max_sources
+    and 0 < mix.lobes <= max_lobes
+}
+
+fn Capture.reductions(self, mixes: [Mix]) -> List<Reduction> {
+  proved require every mix in mixes { @allows(mix) }
+  claim never panics except [preset.nearest, preset.light_is_unbalanced, recall.floor]
+  claim result.size == mixes.size and every way, mix in mixes {
+    spec made = result[way].preset
+    made.totals == @totals and made.lamps.size == mix.lamps.size and made.lobes.size <= mix.lobes
+  }
+
+  glows = @fit_glows(mixes)
+  List.filled_by(mixes.size, way => {
+    discs = mixes[way].lamps.map(source => (@found[source].disc, @found[source].light))
+    preset = Preset.of(@totals, discs, glows[way])
+    Reduction { preset, misplaced: @coarse.misplaced_in(recall.draw(preset, coarse_rows)) }
   })
 }
 
-// For each split, fits lobes to what its lamps leave.
-fn fit_glows(ways: [Split], found: [Found], fine: Grid, coarse: Sky) -> List<List<(Glow, Rgb)>> {
-  proved require coarse.grid.rows == coarse_rows, lie_on(fine, found)
-  proved require every split in ways { split.lamps <= found.size and split.lobes > 0 }
+// For each mix, fits lobes to what its lamps leave.
+fn Capture.fit_glows(self, mixes: [Mix]) -> List<List<(Glow, Rgb)>> {
+  proved require every mix in mixes { @allows(mix) }
   claim never panics
-  claim result.size == ways.size and every way, split in ways { result[way].size <= split.lobes }
+  claim result.size == mixes.size and every way, mix in mixes { result[way].size <= mix.lobes }
 
-  parallel.map(ways, split => lobes.fit(without(found[..split.lamps], fine, coarse), split.lobes))
+  parallel.map(mixes, mix => {
+    lobes.fit(without(mix.lamps.map(source => @found[source]), @fine, @coarse), mix.lobes)
+  })
+}
+
+// Returns each source's gain, judged by the best preset so far that leaves it in the glow. Those
+// presets have the strongest sources as their lamps.
+fn Capture.gains(self, tried: [Reduction]) -> List<F64> {
+  proved require any other in tried { other.preset.lamps.size == 0 }
+  claim never panics except [recall.floor]
+  claim result.size == @found.size
+
+  List.filled_by(@found.size, source => {
+    in_glow = best_of(tried.filter(other => other.preset.lamps.size <= source))
+    choices.gain(@found[source], @fine, @coarse, recall.draw(in_glow.preset, coarse_rows))
+  })
+}
+
+fn best_of(tried: [Reduction]) -> Reduction {
+  proved require tried.size > 0
+
+  tried.min_by(reduction => reduction.misplaced) else panic("there's always a split")
 }
 
 // Nothing calls this. Its claim is the proof of the whole trip, from a sky through a preset's
