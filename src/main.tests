@@ -467,3 +467,22 @@ test "a fixture gets the lamp across the room from a large window" with scenario
     expect listing_for(picture, "key 42 3 10 1\nwindow 180 0 60 1\n") == listed
   })
 }
+
+test "a fixture gets each of seven softboxes that hang close together" with scenarios {
+  set_time_limit(120s)
+  axes = [toward(0.0, 90.0)] + List.filled_by(6, i => toward(60.0 * F64(i), 45.0))
+  picture = paint(64, at => {
+    gray(if axes.any(axis => disc(at, axis, 18.0) > 0.0) { 50.04705810546875 } else { dim_room })
+  })
+
+  listed = """
+    fixture             red      green       blue    red %  green %   blue %  lamps
+    grid            1000000    1000000    1000000   100.00   100.00   100.00  1,2,3,4,5,6,7
+    wall          105852625  105852625  105852625
+    total         106852625  106852625  106852625
+    One unit is 1e-6 of a pixel value times a steradian.
+
+    """
+
+  with_tool(() => { expect listing_for(picture, "grid 0 90 60 1\n") == listed })
+}
