@@ -229,6 +229,111 @@ test "each bulb on a dim panel is a lamp, whichever is the brightest or the larg
   }
 }
 
+// What lies beyond the dim gap around a disc.
+type Neighbors = six_more | bright_wall | lamp_with_hot_spot
+
+type DiscRadius = Int where 3 <= it <= 20
+type Gap = Int where 21 <= it <= 60  // in tenths of a degree
+type TimesBrighter = Int where 21 <= it <= 500
+
+data Group {
+  azimuth: Azimuth,
+  elevation: Elevation,
+  radius: DiscRadius,
+  gap: Gap,
+  neighbors: Neighbors,
+}
+
+// The disc is 1, and the gap is `dim`.
+fn Group.paint(self, rows: Size, dim: F64) -> Sky {
+  (azimuth, elevation, radius) = (F64(@azimuth), F64(@elevation), F64(@radius))
+  (axis, beyond) = (toward(azimuth, elevation), radius + F64(@gap) / 10.0)
+  (up, right) = (toward(azimuth, elevation + 90.0), toward(azimuth + 90.0, 0.0))
+  (apart, touching) = ((beyond + radius).to_radians(), radius.to_radians().cos())
+  others = List.filled_by(6, i => {
+    around = F64(i) * pi / 3.0
+    axis * apart.cos() + (up * around.cos() + right * around.sin()) * apart.sin()
+  })
+
+  paint(rows, at => {
+    away = degrees_between(at, axis)
+    gray(match @neighbors {
+      _ if away <= radius => 1.0
+      _ if away <= beyond => dim
+      :six_more if others.any(other => at.dot(other) > touching) => 1.0
+      :bright_wall if away < 70.0 => 0.4
+      :lamp_with_hot_spot if away < beyond + 8.0 => 0.3 + 1.8 * disc(at, others[0], radius / 3.0)
+      else => dim / 10.0
+    })
+  })
+}
+
+test "an even disc with a dim gap around it is found, whatever is beyond the gap" (
+  group: Group,
+  times_brighter: TimesBrighter,
+  is_averaged: Bool,
+) {
+  set_time_limit(120s)
+  dim = 1.0 / F64(times_brighter)
+  sky = if is_averaged { group.paint(512, dim).coarsened(256) } else { group.paint(128, dim) }
+  wanted = Disc {
+    axis: toward(F64(group.azimuth), F64(group.elevation)),
+    radius: F64(group.radius).to_radians(),
+  }
+
+  if 3.0 * wanted.area() < 0.005 * sky.total().sum() { return }
+
+  [lamp] = find(sky).filter(lamp => {
+    degrees_between(lamp.disc.axis, wanted.axis) < 0.7
+      and lamp.disc.radius.to_degrees().is_near(F64(group.radius), 0.7)
+  }) else panic("expected one lamp in the disc's place")
+
+  // Its light is the disc's, less what's behind it.
+  expect is_close(lamp.light, gray(lamp.disc.area()), 0.15)
+}
+
+type Pattern = checkers | bricks | tiles | waves
+type Period = Int where 8 <= it <= 30
+
+// This is from 0 to 1, and repeats with each whole x and y.
+fn Pattern.level(self, x: F64, y: F64, joint: F64) -> F64 {
+  is_lit = match self {
+    :checkers => (x.floor() + y.floor()).floor_mod(2.0) == 0.0
+    :bricks => ((x + y.floor()) / 2.0).floor_mod(1.0) > joint / 2.0 and y.floor_mod(1.0) > joint
+    :tiles => x.floor_mod(1.0) > joint and y.floor_mod(1.0) > joint
+    :waves => return ((pi * x).sin() * (pi * y).sin()).abs()
+  }
+
+  if is_lit { 1.0 } else { 0.0 }
+}
+
+test "a textured wall or sky has no lamps, however dark its joints" (
+  pattern: Pattern,
+  period: Period,
+  azimuth: Azimuth,
+  is_sky: Bool,
+) {
+  set_time_limit(120s)
+  sky = paint(256, at => {
+    x = (sphere.azimuth(at).to_degrees() - F64(azimuth)).floor_mod(360.0) / F64(period)
+    y = sphere.elevation(at).to_degrees() / F64(period)
+    is_covered = y > 0.0 or not is_sky
+    gray(0.1 + if is_covered { 50.0 * pattern.level(x, y, 1.0 / F64(period)) } else { 0.0 })
+  })
+
+  expect find(sky).is_empty()
+}
+
+test "nor does one of soft spots, with only a few cells to each" {
+  period = each(15.0, 18.0)
+  sky = paint(64, at => {
+    (x, y) = (sphere.azimuth(at).to_degrees() / period, sphere.elevation(at).to_degrees() / period)
+    gray(0.1 + 50.0 * Pattern.waves.level(x, y, 0.0).powi(2))
+  })
+
+  expect find(sky).is_empty()
+}
+
 test "the glare around a lamp isn't another lamp" {
   axis = toward(0.0, 30.0)
   sky = paint(
