@@ -8,6 +8,7 @@ import math { pi }
 import parallel
 import vectors { vec3 }
 import ./background { Background }
+import ./flooding { adds_what_it_takes, flood }
 import ./shapes { Disc, Glow }
 import ./sky { Grid, Sky }
 import ./sphere { Direction, Rgb }
@@ -252,71 +253,6 @@ fn Field.mark(edit self, peak: Int, cells: [Int], light: F64, sky: Sky) -> Bool 
 
   for cell in cells { @source_light[cell] = strongest }
   strongest > light
-}
-
-// Takes every free cell that can be reached from the listed ones, and adds it to them.
-inline fn flood(
-  edit cells: List<Int>,
-  edit taken: [Bool],
-  grid: Grid,
-  can_step: pure fn(Int, Int) -> Bool,
-) {
-  proved require taken.size == grid.rows * grid.columns, every cell in cells { grid.has(cell) }
-  claim every cell in cells { grid.has(cell) }
-  claim (old cells).is_prefix_of(cells)
-  claim adds_what_it_takes(old cells, old taken, cells, taken)
-  claim every from in cells {
-    every to in 0..taken.size {
-      if grid.touches(from, to) and can_step(from, to) { taken[to] }
-    }
-  }
-
-  var next = 0
-  while next < cells.size {
-    invariant every cell in cells { grid.has(cell) }
-    invariant (old cells).is_prefix_of(cells)
-    invariant adds_what_it_takes(old cells, old taken, cells, taken)
-    invariant next <= cells.size
-    invariant every i in 0..next {
-      every to in 0..taken.size {
-        if grid.touches(cells[i], to) and can_step(cells[i], to) { taken[to] }
-      }
-    }
-
-    from = cells[next]
-    around = grid.neighborhood(from)
-    for at, to in around {
-      invariant every cell in cells { grid.has(cell) }
-      invariant (old cells).is_prefix_of(cells)
-      invariant adds_what_it_takes(old cells, old taken, cells, taken)
-      invariant next < cells.size and cells[next] == from
-      invariant every i in 0..next {
-        every other in 0..taken.size {
-          if grid.touches(cells[i], other) and can_step(cells[i], other) { taken[other] }
-        }
-      }
-
-      invariant every i in 0..at {
-        if can_step(from, around[i]) { taken[around[i]] }
-      }
-
-      if not taken[to] and can_step(from, to) {
-        taken[to] = true
-        cells.push(to)
-      }
-    }
-
-    next += 1
-  }
-}
-
-// Each cell that became taken was added once, no other was added, and none was freed.
-spec fn adds_what_it_takes(had: [Int], was_taken: [Bool], cells: [Int], taken: [Bool]) -> Bool {
-  taken.size == was_taken.size and every cell in 0..taken.size {
-    (taken[cell] or not was_taken[cell])
-      and cells.count_of(cell)
-        == had.count_of(cell) + if taken[cell] and not was_taken[cell] { 1 } else { 0 }
-  }
 }
 
 fn Field.parts_in(self, cells: [Int], peak: Int, sky: Sky, background: Background) -> List<Part> {

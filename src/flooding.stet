@@ -1,0 +1,67 @@
+// Spreads over a sky from cell to neighboring cell, across the seam too.
+import ./sky { Grid }
+
+// Takes every free cell that can be reached from the listed ones, and adds it to them.
+pub inline fn flood(
+  edit cells: List<Int>,
+  edit taken: [Bool],
+  grid: Grid,
+  can_step: pure fn(Int, Int) -> Bool,
+) {
+  proved require taken.size == grid.rows * grid.columns, every cell in cells { grid.has(cell) }
+  claim every cell in cells { grid.has(cell) }
+  claim (old cells).is_prefix_of(cells)
+  claim adds_what_it_takes(old cells, old taken, cells, taken)
+  claim every from in cells {
+    every to in 0..taken.size {
+      if grid.touches(from, to) and can_step(from, to) { taken[to] }
+    }
+  }
+
+  var next = 0
+  while next < cells.size {
+    invariant every cell in cells { grid.has(cell) }
+    invariant (old cells).is_prefix_of(cells)
+    invariant adds_what_it_takes(old cells, old taken, cells, taken)
+    invariant next <= cells.size
+    invariant every i in 0..next {
+      every to in 0..taken.size {
+        if grid.touches(cells[i], to) and can_step(cells[i], to) { taken[to] }
+      }
+    }
+
+    from = cells[next]
+    around = grid.neighborhood(from)
+    for at, to in around {
+      invariant every cell in cells { grid.has(cell) }
+      invariant (old cells).is_prefix_of(cells)
+      invariant adds_what_it_takes(old cells, old taken, cells, taken)
+      invariant next < cells.size and cells[next] == from
+      invariant every i in 0..next {
+        every other in 0..taken.size {
+          if grid.touches(cells[i], other) and can_step(cells[i], other) { taken[other] }
+        }
+      }
+
+      invariant every i in 0..at {
+        if can_step(from, around[i]) { taken[around[i]] }
+      }
+
+      if not taken[to] and can_step(from, to) {
+        taken[to] = true
+        cells.push(to)
+      }
+    }
+
+    next += 1
+  }
+}
+
+// Each cell that became taken was added once, no other was added, and none was freed.
+pub spec fn adds_what_it_takes(had: [Int], was_taken: [Bool], cells: [Int], taken: [Bool]) -> Bool {
+  taken.size == was_taken.size and every cell in 0..taken.size {
+    (taken[cell] or not was_taken[cell])
+      and cells.count_of(cell)
+        == had.count_of(cell) + if taken[cell] and not was_taken[cell] { 1 } else { 0 }
+  }
+}
