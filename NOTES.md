@@ -58,7 +58,9 @@
 - If a patch is on average under a fifth as bright as its peak, the peak is a hot spot, and the patch
   goes on down to a tenth of that average.
 - A source with a radius of over about 35 degrees may be taken for background, and stay in the glow.
-  So may a lamp that touches a wide area, such as the sky, and is under 6 times as bright as it.
+  So may a lamp that's under 6 times as bright as a wide area near it, such as the sky or a crowd of
+  other lamps, unless it's an even disc within the limits in README.md. Such a disc is judged against
+  its own gap, if the wider background is over twice as bright as that.
 - A bright patch stays in the glow if a lobe matches it better than a disc, as with a soft haze,
   or if it runs into a source with more light, as glare does. A gap that's under a tenth as bright
   as the patch's peak keeps them apart.

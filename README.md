@@ -30,6 +30,12 @@ src/preset_file.stet. `reduce` writes version 2, which ends with a CRC-32, and `
 that doesn't match it. Version 1 presets still open, but they have no checksum, so damage to one can
 go unnoticed.
 
+Not every group of lamps can be told from a background. But an even disc is found, however many
+others are near it, if its radius is at most 20 degrees, it has at least 0.5% of the light, and it's
+over 20 times as bright as everything within 2 degrees of its edge. The picture has to show that, so
+the disc and the gap should each be at least three pixels wide. The budget and the misplaced light
+still decide whether it's kept. Square panels or soft spots that crowd together may stay in the glow.
+
 ball.png has the photograph on the left and the preset on the right, at one exposure. The ball is
 matte in the top row and mirrored in the bottom one, and the camera faces the middle of the picture.
 

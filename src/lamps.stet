@@ -48,7 +48,7 @@ pub fn find(sky: Sky) -> List<Found> {
   for equal_peaks in peaks.chunks_by(peak => field.contrast.excess(peak)) {
     invariant lie_on(sky.grid, lamps)
 
-    invariant field.accounts_for(lamps, [])
+    invariant field.covers(sky.grid) and field.accounts_for(lamps, [])
 
     var cores = List<Core>()
     for peak in equal_peaks {
@@ -61,7 +61,7 @@ pub fn find(sky: Sky) -> List<Found> {
 
       if field.is_taken(peak) { continue }
 
-      cells = field.take_patch(peak, sky)
+      cells = field.take_patch(peak, sky, background)
       parts = field.parts_in(cells, peak, sky, background)
       light = light_in(parts).sum()
       is_glare = field.mark(peak, cells, light, sky)
@@ -137,7 +137,7 @@ fn Field.of(sky: Sky, background: Background) -> Field {
 
   size = sky.light.size
   contrast = Contrast {
-    seen: parallel.filled_by(size, cell => sky.radiance(cell).sum()),
+    seen: sky.brightness(),
     behind: parallel.filled_by(size, cell => background.behind(sky.grid, cell).sum()),
   }
 
@@ -178,7 +178,7 @@ fn Field.peaks(self, grid: Grid) -> List<Int> {
 }
 
 // Returns the cells of a peak's patch, starting with the peak.
-fn Field.take_patch(edit self, peak: Int, sky: Sky) -> List<Int> {
+fn Field.take_patch(edit self, peak: Int, sky: Sky, background: Background) -> List<Int> {
   proved require @covers(sky.grid), sky.grid.has(peak), not @taken[peak]
   claim @covers(sky.grid)
   claim result.first() == peak and every cell in result { sky.grid.has(cell) }
@@ -201,16 +201,13 @@ fn Field.take_patch(edit self, peak: Int, sky: Sky) -> List<Int> {
   flood(edit cells, edit @taken, sky.grid, (_, to) => @contrast.excess_in_patch(to, peak) >= floor)
 
   // If the patch barely clears that floor, the peak is only a hot spot, and the floor may cut
-  // through the lamp that it's in.
+  // through the lamp that it's in. An island's rim keeps the first floor, so that its gap holds.
   mean = math.sum_of(cells, cell => @contrast.excess_in_patch(cell, peak)) / F64(cells.size)
   if mean < min_clearance * floor {
     lower = min(edge_of_peak * mean, floor)
-    flood(
-      edit cells,
-      edit @taken,
-      sky.grid,
-      (_, to) => @contrast.excess_in_patch(to, peak) >= lower,
-    )
+    flood(edit cells, edit @taken, sky.grid, (_, to) => {
+      @contrast.excess_in_patch(to, peak) >= if background.is_island(to) { floor } else { lower }
+    })
   }
 
   cells

@@ -1,5 +1,6 @@
 // The light that arrives from all around, on a latitude-longitude grid.
 import math { pi, tau }
+import parallel
 import vectors { vec3 }
 import ./adding { Scale }
 import ./sphere { Direction, Rgb }
@@ -83,6 +84,22 @@ pub fn Grid.coarse_cell(self, cell: Int, coarse: Grid) -> Int {
   row * coarse.columns + column
 }
 
+// Returns the cells whose centers are less than an angle from an axis.
+pub fn Grid.cells_within(self, axis: Direction, angle: F64) -> List<Int> {
+  claim never panics
+  claim every cell in result { @has(cell) }
+
+  (middle, edge) = (sphere.elevation(axis), angle.cos())
+  top = (depth_at(middle + angle) * F64(@rows)).to_int_clamped(0, @rows)
+  bottom = (depth_at(middle - angle) * F64(@rows)).ceil().to_int_clamped(0, @rows)
+  var cells = List<Int>()
+  for cell in top * @columns..bottom * @columns {
+    if @center(cell).dot(axis) > edge { cells.push(cell) }
+  }
+
+  cells
+}
+
 // Returns a cell and the cells around it. The first and last columns are neighbors, so nothing
 // that's built on this can tell where the picture's seam is. At a pole, some are listed twice.
 pub fn Grid.neighborhood(self, cell: Int) -> [Int; 9] {
@@ -138,6 +155,21 @@ pub fn Sky.dark(rows: Rows) -> Sky {
 }
 
 pub fn Sky.radiance(self, cell: Int) -> Rgb { @light[cell] / @grid.area(cell) }
+
+// Returns each cell's radiance, with its colors added up.
+pub fn Sky.brightness(self) -> List<F64> {
+  claim never panics
+  claim result.size == @light.size
+
+  parallel.filled_by(@light.size, cell => @radiance(cell).sum())
+}
+
+// A key that sorts cells by brightness. Equally bright cells go by their color, since their own
+// order depends on where the seam is.
+pub inline fn Sky.brightness_order(self, cell: Int) -> (F64, F64, F64) {
+  color = @radiance(cell)
+  (color.sum(), color.red, color.green)
+}
 
 // Adds each row by itself first, which keeps the rounding far below a unit of light.
 pub fn Sky.total(self) -> Rgb {
