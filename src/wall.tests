@@ -1,5 +1,6 @@
-import ./painting { degrees_between, is_close, toward, turned }
+import ./painting { degrees_between, gray, is_close, paint, toward, turned, window }
 import ./preset { Lamp, Lobe, Tint }
+import ./reduce
 import ./rig
 import ./units { Totals }
 
@@ -161,4 +162,49 @@ test "light that 32-bit floats can't hold is refused with a peak too" {
   peak = peak_of(each("0.000000001", "999999999.999999999"))
   expect wall_for(one_lamp(each(38, 127), [0, 0, 1]), "", 0.0, 64, peak) fails :over_peak
   expect wall_for(one_lamp(-44, [1, 0, 0]), "", 0.0, 64, peak) fails :too_dim
+}
+
+// The preset that `reduce` gives a room of 0.1, with windows of 80 by 40 degrees on the horizon.
+// Each has an azimuth and a brightness.
+fn room_with(windows: [(F64, F64)]) -> Preset {
+  sky = paint(32, at => {
+    gray(0.1 + windows.sum(((azimuth, level)) => level * window(at, azimuth, 0.0, 80.0, 40.0)))
+  })
+
+  preset = reduce.reduce(sky, 256).preset
+  expect preset.lamps.is_empty()
+  preset
+}
+
+// Returns a wall without a peak, and with one.
+fn before_and_after(preset: Preset, width: Width, peak: Str) -> (Sky, Sky) {
+  (
+    pfm.read(wall_for(preset, "", 0.0, width)),
+    pfm.read(wall_for(preset, "", 0.0, width, peak_of(peak))),
+  )
+}
+
+test "a window that's over the peak doesn't change the other half of the room" {
+  set_time_limit(120s)
+  (before, after) = before_and_after(room_with([(180.0, 200.0)]), 256, "100")
+  for cell, light in after.light {
+    if degrees_between(after.grid.center(cell), toward(180.0, 0.0)) > 90.0 {
+      expect light == before.light[cell]
+    }
+  }
+}
+
+fn light_in_front(sky: Sky) -> Rgb {
+  var sum = Rgb {}
+  for cell, light in sky.light {
+    if sky.grid.center(cell).z < 0.0 { sum += light }
+  }
+
+  sum
+}
+
+test "two windows that face each other each keep their own light" {
+  set_time_limit(120s)
+  (before, after) = before_and_after(room_with([(180.0, 200.0), (0.0, 120.0)]), 256, "100")
+  expect is_close(light_in_front(after), light_in_front(before), 1e-6)
 }
