@@ -1,7 +1,10 @@
+import math { pi }
+import ./flooding { flood }
 import ./painting { degrees_between, gray, is_close, paint, toward, turned, window }
 import ./preset { Lamp, Lobe, Tint }
 import ./reduce
 import ./rig
+import ./sky { Grid }
 import ./units { Totals }
 
 const white = Tint { red: 1, green: 1, blue: 1 }
@@ -207,4 +210,97 @@ test "two windows that face each other each keep their own light" {
   set_time_limit(120s)
   (before, after) = before_and_after(room_with([(180.0, 200.0), (0.0, 120.0)]), 256, "100")
   expect is_close(light_in_front(after), light_in_front(before), 1e-6)
+}
+
+type FewLamps = List<Lamp> where it.size <= 4
+type FewLobes = List<Lobe> where it.size <= 6
+
+// A preset in which each source's light is just its weight, so it doesn't depend on the others.
+fn preset_of(lamps: [Lamp], lobes: [Lobe]) -> Preset {
+  small_lamps = lamps.map(lamp => Lamp { ..lamp, tint: small(lamp.tint) })
+  small_lobes = lobes.map(lobe => Lobe { ..lobe, tint: small(lobe.tint) })
+    + [Lobe { azimuth: 40, depth: 100, focus: 128, tint: Tint { red: 30, green: 20, blue: 10 } }]
+  var amounts: [u32; 3] = [0, 0, 0]
+  for tint in small_lamps.map(lamp => lamp.tint) + small_lobes.map(lobe => lobe.tint) {
+    for channel, root in [tint.red, tint.green, tint.blue] { amounts[channel] += u32(root) * root }
+  }
+
+  Preset { totals: Totals { exponent: 0, units: amounts }, lamps: small_lamps, lobes: small_lobes }
+}
+
+fn small(tint: Tint) -> Tint {
+  Tint { red: tint.red % 64, green: tint.green % 64, blue: tint.blue % 64 }
+}
+
+// Returns a peak from just over the least that a preset allows to 14 times that.
+fn peak_for(preset: Preset, headroom: u8) -> Text {
+  least = F64(preset.totals.units.max() else panic("there are three colors")) / 12.5
+  (least * (1.0 + F64(headroom) / 20.0)).to_fixed(3)
+}
+
+// One color of each cell, before and after a peak is applied.
+data Change { grid: Grid, before: List<F64>, after: List<F64>, peak: F64 }
+
+fn Change.is_full(self, cell: Int) -> Bool { @after[cell] > @peak * (1.0 - 1e-6) }
+
+// Each cell that got light is about as near to one that lost some as any cell that still has room.
+fn Change.expect_nearest_room_used(self) {
+  cells = List.filled_by(@before.size, cell => cell)
+  with_room = cells.filter(cell => not @is_full(cell)).map(cell => @grid.center(cell))
+  margin = 3.0 * pi / F64(@grid.rows)
+  reaches = cells.filter(cell => @after[cell] < @before[cell]).map(cell => {
+    from = @grid.center(cell)
+    (from, margin + (with_room.map(to => (to - from).length()).min() else 2.0))
+  })
+
+  for cell in cells.filter(cell => @after[cell] > @before[cell]) {
+    expect reaches.any(((from, reach)) => (@grid.center(cell) - from).length() <= reach)
+  }
+}
+
+// No light crosses a band of cells that have room and got none. The band has to be a cell's height
+// wide, since a sliver at a pole can get too little to change its stored value.
+fn Change.expect_each_area_keeps_its_light(self) {
+  var taken = List.filled(@before.size, true)
+  for cell in 0..taken.size {
+    if @after[cell] == @before[cell] and not @is_full(cell) { continue }
+    for near in @grid.cells_within(@grid.center(cell), 0.99 * pi / F64(@grid.rows)) {
+      taken[near] = false
+    }
+  }
+
+  for start in 0..taken.size {
+    if taken[start] { continue }
+    var area: List<Int> = [start]
+    taken[start] = true
+    flood(edit area, edit taken, @grid, (_, _) => true)
+    had = area.sum(cell => @before[cell] * @grid.area(cell))
+    expect area.sum(cell => @after[cell] * @grid.area(cell)).is_near(had, 1e-5 * had)
+  }
+}
+
+test "any light that's over the peak stays near where it was" (
+  lamps: FewLamps,
+  lobes: FewLobes,
+  rows: WallRows,
+  headroom: u8,
+) {
+  set_time_limit(120s)
+  preset = preset_of(lamps, lobes)
+  (peak, width) = (peak_of(peak_for(preset, headroom)), 2 * rows)
+  plain = stored_values(wall_for(preset, "", 0.0, width), width)
+  limited = stored_values(wall_for(preset, "", 0.0, width, peak), width)
+
+  // The file is upside down, which changes no distance or area.
+  for channel in 0..3 {
+    change = Change {
+      grid: Grid(rows),
+      before: plain.chunks(3).map(pixel => pixel[channel]),
+      after: limited.chunks(3).map(pixel => pixel[channel]),
+      peak: F64(peak.limit()),
+    }
+
+    change.expect_nearest_room_used()
+    change.expect_each_area_keeps_its_light()
+  }
 }
