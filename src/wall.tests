@@ -304,3 +304,20 @@ test "any light that's over the peak stays near where it was" (
     change.expect_each_area_keeps_its_light()
   }
 }
+
+test "a lamp that a fixture gives all of doesn't change the glow behind it" {
+  lamp = Lamp { azimuth: 32_768, depth: 32_768, size: 21_844, tint: white }
+  lobe = Lobe { azimuth: 128, depth: 128, focus: 128, tint: white }
+  both = Preset { totals: Totals { exponent: -2, units: [200; 3] }, lamps: [lamp], lobes: [lobe] }
+  alone = Preset { totals: Totals { exponent: -2, units: [100; 3] }, lamps: [], lobes: [lobe] }
+  file = wall_for(both, "key 180 0 10 1000", 0.0, 128, peak_of("0.5"))
+  expect file == wall_for(alone, "", 0.0, 128, peak_of("0.5"))
+
+  // The glow grows to just over 45 degrees, and the rest of the wall stays dark.
+  sky = pfm.read(file)
+  for cell in 0..sky.light.size {
+    away = degrees_between(sky.grid.center(cell), toward(180.0, 0.0))
+    if away < 43.0 { expect sky.radiance(cell).red.is_near(0.5, 1e-9) }
+    if away > 60.0 { expect sky.radiance(cell).red < 0.001 }
+  }
+}
