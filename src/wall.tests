@@ -321,3 +321,23 @@ test "a lamp that a fixture gives all of doesn't change the glow behind it" {
     if away > 60.0 { expect sky.radiance(cell).red < 0.001 }
   }
 }
+
+test "lamps that have no light on the wall make no difference to it" (
+  given: FewLamps,
+  unlit: FewLamps,
+  on_wall: FewLamps,
+  lobes: FewLobes,
+  rows: WallRows,
+  headroom: u8,
+) {
+  set_time_limit(120s)
+
+  // The fixture reaches just the lamps that are above the horizon.
+  above = given.map(lamp => Lamp { ..lamp, depth: lamp.depth % 32_000 })
+  below = on_wall.map(lamp => Lamp { ..lamp, depth: 65_535 - lamp.depth % 32_000 })
+  dark = unlit.map(lamp => Lamp { ..lamp, tint: Tint { red: 0, green: 0, blue: 0 } })
+  without = preset_of(below, lobes)
+  peak = peak_of(peak_for(without, headroom))
+  expect wall_for(preset_of(above + below + dark, lobes), "key 0 90 90 999999", 0.0, 2 * rows, peak)
+    == wall_for(without, "", 0.0, 2 * rows, peak)
+}
