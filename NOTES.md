@@ -1,10 +1,7 @@
 # Notes
 
 ## Open questions about the spec
-- **What if the panels can't give the wall's light at all?** The ticket leaves the look to us, but
-  rule 9 still holds, so light that's over the peak is moved to other pixels and never dropped. If a
-  color's light is more than the whole wall gives at the peak, no picture can keep both rules 9 and
-  10, and `recall` refuses with 1. Saving a dimmer wall would need rule 9 or the listing to change.
+None.
 
 ## Rules that must always hold
 1. The red, green and blue that I get back from a preset add up to the picture's totals, to the unit.
@@ -25,6 +22,8 @@
 10. With `--peak`, no pixel of a saved wall has a color over the peak.
 11. A wall that's already within the peak is left exactly as it was.
 12. A source that's better as lobes doesn't cost me a weaker lamp.
+13. A lamp with no light on the wall makes no difference to the wall.
+14. Light that's over the peak stays near where it was, if there's room.
 
 ## Other rules
 - A color's total is the sum of each pixel's value times its solid angle in steradians. The unit is
@@ -109,8 +108,11 @@
 - `--peak` is written as a rig's number is, and is more than 0. It's compared exactly with each
   stored 32-bit float, which may equal it. So 0.1 rules out the float nearest to it, which is larger.
 - A lamp that's over the peak still shows in its own direction, as bright as the peak allows.
-- A wall is refused for its peak only if a color, at the peak in every pixel, would still be short of
-  its listed light by more than a millionth.
+- Light that's over the peak is moved in pieces, each to the nearest pixels with room. A round patch
+  is one piece, and any other has a piece for each block of about 5.6 degrees, or each pixel if that's
+  larger. So the outline that an uneven patch grows to may be a little wavy.
+- A wall is refused for its peak, with 1, just when a color, at the peak in every pixel, would still
+  be short of its listed light by more than a millionth.
 - `recall` gives the first failure that it finds, in this order: an option's value, a preset or rig
   that can't be read, a `--wall` that's one of them, a damaged preset, a bad rig, and light that
   the peak or a PFM file can't hold. None of those lists or writes anything. The wall is saved before

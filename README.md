@@ -87,8 +87,9 @@ The wall still gives all the light that its line lists, so what's over the peak 
   and the poles. Where they meet, the smaller lamp is placed first and the other flows around it.
 - **Each color grows by itself.** A warm sun far over the peak has a white middle, and a yellow and
   red rim. Together they have the sun's color.
-- **A glow that's too bright is flattened** at the peak, and the rest of its light lifts the whole
-  wall, like a haze. Each pixel rises by the same share of its way to the peak.
+- **A glow that's too bright grows too.** It's flattened at the peak, and the light from each part
+  of it fills the nearest pixels. So a window becomes a wider window, and the rest of the wall is as
+  it was. Only the wall's own pixels count, so a lamp that a fixture gives all of changes nothing.
 
 With every pixel at the peak, a wall gives 4π (about 12.57) times the peak in each color. If it needs
 more, `recall` refuses with 1. So the least peak is the largest number on the `wall` line, times the

@@ -1,5 +1,7 @@
-import ./painting { degrees_between, disc, gray, haze, is_close, paint, toward }
+import ./painting { degrees_between, disc, gray, haze, is_close, paint, toward, window }
 import ./preset { Lamp, Lobe, Preset, Tint }
+import ./recall
+import ./shapes { Disc }
 import ./units { Totals }
 
 fn disc_at(axis: Direction, degrees: F64) -> Disc { Disc { axis, radius: degrees.to_radians() } }
@@ -25,7 +27,7 @@ test "a lamp grows until each color fits, even across the seam or over a pole" {
   sun = Rgb { red: 3000.0, green: 500.0, blue: 4.0 }
   before = paint(128, at => gray(1.0) + sun * disc(at, axis, 3.0))
   var sky = copy before
-  keep_within(edit sky, 12.5, [disc_at(axis, 3.0)])
+  keep_within(edit sky, 12.5)
 
   expect is_close(sky.total(), before.total(), 1e-12)
   for channel in 0..2 {
@@ -42,31 +44,61 @@ test "each lamp's light stays around it, even inside a larger lamp" {
   spot_only = paint(128, at => gray(1000.0) * disc(at, spot, 2.0))
   var sky = paint(128, at => gray(4.0) * disc(at, window, 40.0))
   for cell, edit light in sky.light { light += sun_only.light[cell] + spot_only.light[cell] }
-  keep_within(edit sky, 10.0, [disc_at(window, 40.0), disc_at(spot, 2.0), disc_at(sun, 2.0)])
+  keep_within(edit sky, 10.0)
 
   expect_disc(sky, 0, disc_at(sun, radius_for(sun_only.total().red, 6.0)), 18.0, 10.0, 4.0)
   expect_disc(sky, 0, disc_at(spot, radius_for(spot_only.total().red, 10.0)), 90.0, 10.0, 0.0)
 }
 
-test "a dark lamp doesn't show where a bright one overlaps its edge" {
-  (bright, dark) = (toward(0.0, 0.0), toward(55.0, 0.0))
+test "a bright lamp's light stays at its own edge" {
+  (bright, beside) = (toward(0.0, 0.0), toward(55.0, 0.0))
   var sky = paint(64, at => gray(11.0) * disc(at, bright, 35.0))
-  keep_within(edit sky, 10.0, [disc_at(bright, 35.0), disc_at(dark, 30.0)])
+  keep_within(edit sky, 10.0)
   for cell, light in sky.light {
-    if degrees_between(sky.grid.center(cell), dark) < 5.0 { expect light == Rgb {} }
+    if degrees_between(sky.grid.center(cell), beside) < 5.0 { expect light == Rgb {} }
   }
 }
 
-test "a glow is flattened, and every other cell has the same share of its room filled" {
-  before = paint(32, at => gray(20.0) * haze(at, toward(0.0, 40.0), 8.0))
+test "a glow grows into a disc at the limit, and is as it was beyond that" {
+  axis = toward(0.0, 40.0)
+  before = paint(64, at => gray(40.0) * haze(at, axis, 8.0))
   var sky = copy before
-  keep_within(edit sky, 10.0, [])
+  keep_within(edit sky, 10.0)
 
+  // Within 59 degrees, the glow has the light of an even disc of 10.
   expect is_close(sky.total(), before.total(), 1e-12)
-  share = sky.radiance(sky.light.size - 1).red / 10.0
-  for cell in 0..sky.light.size {
-    kept = min(before.radiance(cell).red, 10.0)
-    expect sky.radiance(cell).red.is_near(kept + share * (10.0 - kept), 1e-4)
+  for cell, light in sky.light {
+    away = degrees_between(sky.grid.center(cell), axis)
+    if away < 56.0 { expect sky.radiance(cell).red.is_near(10.0, 1e-9) }
+    if away > 63.0 { expect light == before.light[cell] }
+  }
+}
+
+test "each part of a patch grows where it is" {
+  // A band along the horizon is barely over the limit, or else a wide disc is. Two suns are in it.
+  is_band = each(true, false)
+  suns = [toward(130.0, 0.0), toward(230.0, 0.0)]
+  var sky = paint(64, at => {
+    wide = if is_band {
+      window(at, 180.0, 0.0, 400.0, 20.0)
+    } else {
+      disc(at, toward(180.0, 0.0), 60.0)
+    }
+
+    gray(10.01 * wide + 100.0 * suns.sum(sun => disc(at, sun, 5.0)))
+  })
+
+  before = copy sky
+  keep_within(edit sky, 10.0)
+  for sun in suns {
+    var gained = 0.0
+    for cell, light in sky.light {
+      if degrees_between(sky.grid.center(cell), sun) < 35.0 {
+        gained += light.red - before.light[cell].red
+      }
+    }
+
+    expect gained.is_near(0.0, 0.01)
   }
 }
 
@@ -90,7 +122,7 @@ test "any sky ends up within the limit, with all the light that fits" (
   before = recall.draw(preset, rows)
   limit = before.total().largest() / (4.0 * pi) * (F64(percent) + 50.0) / 100.0
   var sky = copy before
-  keep_within(edit sky, limit, preset.lamps.map(lamp => lamp.disc()))
+  keep_within(edit sky, limit)
 
   for channel in 0..3 {
     fits = min(before.total().channel(channel), 4.0 * pi * limit)

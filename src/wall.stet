@@ -59,7 +59,7 @@ pub fn picture(preset: Preset, plan: Plan, turn: F64, width: Width, peak: Peak?)
 
   // The stored values decide, since rounding can take a pixel to either side of the peak.
   if peak is some(panels) and not pfm.is_within(file, panels.limit()) {
-    spill.keep_within(edit sky, panels.limit(), preset.lamps.map(lamp => lamp.disc(turn)))
+    spill.keep_within(edit sky, panels.limit())
     file = pfm.encode(sky)
     if not pfm.is_within(file, panels.limit()) { panic("a full pixel rounds to the limit") }
     if_short = :over_peak
