@@ -1,5 +1,6 @@
 import ./painting { disc, gray, haze, is_close, paint, toward }
 import ./reduce
+import ./shapes { Disc, Glow }
 import ./units { Totals }
 
 fn stage() -> Sky {
@@ -54,4 +55,25 @@ test "the photograph is on the left, and the preset is on the right" {
   pixels = comparison_pixels(paint(32, _ => gray(5.0)), Preset.of(Totals.of(Rgb {}), [], []))
   expect pixels[128 * 512 + 128] == [218, 218, 218] and pixels[384 * 512 + 128] == [255, 255, 255]
   expect pixels[128 * 512 + 384] == [0, 0, 0] and pixels[384 * 512 + 384] == [0, 0, 0]
+}
+
+// A sky of 1, with a sun whose radius is 0.27 degrees and whose brightness is 200,000.
+fn sunny_preset(axis: Direction) -> Preset {
+  (sun, rest) = (gray(13.95), gray(4.0 * pi))
+  even = Glow { axis, sharpness: 0.0 }
+  Preset.of(
+    Totals.of(sun + rest),
+    [(Disc { axis, radius: 0.27.to_radians() }, sun)],
+    [(even, rest)],
+  )
+}
+
+test "a sun that's nearly overhead is a white spot in both mirrors" {
+  set_time_limit(120s)
+  axis = toward(180.0, each(85.0, 86.0, 87.5, 89.0, -86.0))
+  sky = paint(512, at => gray(1.0 + 200_000.0 * disc(at, axis, 0.27)))
+  pixels = comparison_pixels(sky, sunny_preset(axis))
+  rows = pixels[2 * tile_size * tile_size..].chunks(2 * tile_size).list()
+  expect rows.any(row => row[..tile_size].has([255, 255, 255]))
+  expect rows.any(row => row[tile_size..].has([255, 255, 255]))
 }
