@@ -1,5 +1,6 @@
 import ./painting { disc, gray, haze, is_close, paint, toward }
 import ./reduce
+import ./scenes { Azimuth, Elevation }
 import ./shapes { Disc, Glow }
 import ./units { Totals }
 
@@ -76,4 +77,54 @@ test "a sun that's nearly overhead is a white spot in both mirrors" {
   rows = pixels[2 * tile_size * tile_size..].chunks(2 * tile_size).list()
   expect rows.any(row => row[..tile_size].has([255, 255, 255]))
   expect rows.any(row => row[tile_size..].has([255, 255, 255]))
+}
+
+test "a sun in any direction is a bright spot, where the mirror reflects it" (
+  azimuth: Azimuth,
+  elevation: Elevation,
+  tenths: (u8, u8),
+) {
+  set_time_limit(120s)
+
+  // Generated numbers lean toward 0, which is then straight behind the ball.
+  axis = toward(
+    180.0 + F64(azimuth) + F64(tenths.0 % 10) / 10.0,
+    F64(elevation) + F64(tenths.1 % 10) / 10.0,
+  )
+  tile = mirror(recall.draw(sunny_preset(axis), mirror_rows))
+  normal = (axis + vec3(0.0, 0.0, 1.0)).normalize() else vec3(1.0, 0.0, 0.0)
+
+  // A cell's center can be a degree from the sun, and the mirror stretches that toward its rim.
+  pixels_off = 2.0 + 1.1 / normal.z
+  var brightest = 0.0
+  for i, color in tile {
+    (column, row) = (i % tile_size, i / tile_size)
+    away = radius * (offset(column) - normal.x).hypot(-offset(row) - normal.y)
+    if away < pixels_off and coverage(column, row) == 1.0 { brightest = max(brightest, color.red) }
+  }
+
+  // The sun's light would be 50,000 if it were all in one pixel.
+  expect brightest > 500.0
+}
+
+test "an even sky is even in the mirror" {
+  for color in mirror(paint(each(32, 64, 128), _ => gray(3.0))) {
+    expect is_close(color, gray(3.0), 1e-9)
+  }
+}
+
+test "a sun in any direction is whiter than the sky in both mirrors" (
+  azimuth: Azimuth,
+  elevation: Elevation,
+) {
+  set_time_limit(120s)
+  preset = sunny_preset(toward(180.0 + F64(azimuth), F64(elevation)))
+  pixels = comparison_pixels(recall.draw(preset, mirror_rows), preset)
+  for left in [0, tile_size] {
+    mirrored = List.filled_by(tile_size * tile_size, i => {
+      pixels[(tile_size + i / tile_size) * 2 * tile_size + left + i % tile_size][0]
+    })
+
+    expect mirrored.has(255) and mirrored.count(red => red > 220) < 1000
+  }
 }
