@@ -74,6 +74,10 @@ None.
 - The light of a lamp that's left out goes into the glow. There's always room for one lobe.
 - A preset has at most 255 lamps and 32 lobes, and stops adding lobes once they fit to 0.5%, so it may
   be smaller than its budget. A black picture's preset has no sources.
+- A sun shows in both mirrored balls, wherever it is. One that's behind the ball shows at the rim.
+- The balls are exposed for the photograph's matte one. If its brightest source is over 100 times as
+  bright as the background there, the exposure is lowered if need be, so that the background is no
+  brighter in the mirror than that ball would have been.
 - `show` checks a preset's version, its size, its checksum and that its light has a source, in that
   order, and gives the first reason that it finds. Only a wrong checksum is called "damaged".
 - `reduce` refuses to write both outputs to one file. It saves the preset first, which stays if the

@@ -5,6 +5,7 @@
 import math { pi, tau }
 import parallel
 import vectors { Vec3, vec3 }
+import ./background { Background }
 import ./png { Pixel }
 import ./preset { Preset }
 import ./recall
@@ -15,8 +16,7 @@ import ./sphere { Direction, Rgb }
 const tile_size = 256
 const radius = 120.0  // in pixels
 
-// A cell of this grid is a little larger than a pixel of the mirror, so a small lamp can't fall
-// between two pixels.
+// At the horizon, a cell of this grid is a little larger than a pixel in the middle of the mirror.
 const mirror_rows = 128
 
 // The matte ball is lit by one distant light for each color of each cell of this grid.
@@ -25,6 +25,9 @@ const matte_rows = 16
 const matte_reflectance = 0.4
 const brightest_matte = 0.7
 const backdrop = 0.02
+
+// A source that's this many times as bright as its background is a sun.
+const sun_contrast = 100.0
 
 // Returns a PNG with the photograph's balls on the left, and the preset's on the right.
 pub fn comparison(photographed: Sky, preset: Preset) -> List<u8> {
@@ -41,18 +44,31 @@ fn comparison_pixels(photographed: Sky, preset: Preset) -> List<Pixel> {
 
   rows = min(photographed.grid.rows, mirror_rows)
   (before, after) = (photographed.coarsened(rows), recall.draw(preset, rows))
-  lay_out([matte(before), matte(after), mirror(before), mirror(after)])
+  tiles = [matte(before), matte(after), mirror(before), mirror(after)]
+  lay_out(tiles, exposure_for(before, tiles[0]))
 }
 
-fn lay_out(tiles: [List<Rgb>; 4]) -> List<Pixel> {
+// All four balls share one exposure, so that a difference in brightness would show.
+fn exposure_for(sky: Sky, matte_tile: [Rgb]) -> F64 {
+  proved require is_usual_height(sky.grid.rows)
+  claim never panics
+
+  var brightest = 0.0
+  for color in matte_tile { brightest = max(brightest, color.largest()) }
+  exposure = if brightest > 0.0 { brightest_matte / brightest } else { 1.0 }
+
+  // A sun behind the ball hardly lights the side that's seen. That would leave the sky white in the
+  // mirror, and hide the sun, so the sky there is kept as dim as the matte ball.
+  sun = sky.brightness().find_max_by(value => value) else panic("a grid has cells")
+  behind = Background.of(sky).behind(sky.grid, sun)
+  is_sun = sky.radiance(sun).sum() > sun_contrast * behind.sum()
+  if is_sun { min(exposure, brightest_matte / behind.largest()) } else { exposure }
+}
+
+fn lay_out(tiles: [List<Rgb>; 4], exposure: F64) -> List<Pixel> {
   proved require every tile in tiles { tile.size == tile_size * tile_size }
   claim never panics
   claim result.size == 4 * tile_size * tile_size
-
-  // All four share one exposure, so that a difference in brightness would show.
-  var brightest = 0.0
-  for color in tiles[0] { brightest = max(brightest, color.largest()) }
-  exposure = if brightest > 0.0 { brightest_matte / brightest } else { 1.0 }
 
   parallel.filled_by(4 * tile_size * tile_size, i => {
     (x, y) = (i % (2 * tile_size), i / (2 * tile_size))
@@ -123,10 +139,46 @@ simd fn irradiance(normals: [Direction], lights: [Vec3<F64>]) -> [F64; tile_size
 }
 
 fn mirror(sky: Sky) -> List<Rgb> {
+  claim result.size == tile_size * tile_size
+
+  var tile = looked_up(sky)
+
+  // A cell can fall between the pixels, as a sliver at a pole or one that's reflected near the rim
+  // does. So each cell is also followed to its pixel, which can't be much dimmer than what it gets.
+  var light = List.filled(tile.size, Rgb {}), area = List.filled(tile.size, 0.0)
+  for cell in 0..sky.light.size {
+    pixel = pixel_reflecting(sky.grid.center(cell))
+    light[pixel] += sky.light[cell]
+    area[pixel] += sky.grid.area(cell)
+  }
+
+  // Looking a direction up spreads its light over four cells, and this spreads it no less.
+  four_cells = (2.0 * pi / F64(sky.grid.rows)).powi(2)
+  for pixel, edit color in tile {
+    color = color.max(light[pixel] / max(area[pixel], four_cells))
+  }
+
+  tile
+}
+
+// Returns what's reflected at the center of each pixel.
+fn looked_up(sky: Sky) -> List<Rgb> {
   parallel.filled_by(tile_size * tile_size, i => {
     normal = normal_at(i % tile_size, i / tile_size)
     radiance_from(sky, normal * (2.0 * normal.z) - vec3(0.0, 0.0, 1.0))
   })
+}
+
+// Returns the pixel in which a direction is seen. At the rim, it's the nearest that's all mirror.
+fn pixel_reflecting(toward: Direction) -> Int {
+  claim 0 <= result < tile_size * tile_size
+
+  // The normal is halfway between the direction and the camera.
+  from_middle = min(radius * ((1.0 - toward.z) / 2.0).sqrt(), radius - 1.25)
+  (angle, middle) = (toward.y.atan2(toward.x), F64(tile_size) / 2.0)
+  column = (middle + from_middle * angle.cos()).to_int_clamped(0, tile_size - 1)
+  row = (middle - from_middle * angle.sin()).to_int_clamped(0, tile_size - 1)
+  row * tile_size + column
 }
 
 // Blends the four nearest cells.
