@@ -12,8 +12,9 @@ is a sum of broad lobes, which are positive everywhere.
 The picture is a latitude-longitude panorama, as a Radiance (.hdr) or PFM file, whose header's
 lines may end with LF or CR LF. The budget is the most bytes that the preset may take: 256 by
 default, and at least 31. The header takes 18, a lamp 12, a lobe 9 and the checksum 4, and the
-program chooses the mix that misplaces the least light. For a sunny field with the sun on the seam,
-`reduce` prints this, and `show` prints all but the last line:
+program tries many mixes and chooses the one that misplaces the least light. So a large window can
+become lobes while a weaker lamp is kept. For a sunny field with the sun on the seam, `reduce` prints
+this, and `show` prints all but the last line:
 
     source     azimuth elevation    radius sharpness        red      green       blue
     lamp 1        0.08     32.02      0.31         -   50396125   42846532   32690390
@@ -38,6 +39,7 @@ still decide whether it's kept. Square panels or soft spots that crowd together 
 
 ball.png has the photograph on the left and the preset on the right, at one exposure. The ball is
 matte in the top row and mirrored in the bottom one, and the camera faces the middle of the picture.
+A sun shows in the mirror wherever it is, at the rim if it's behind the ball.
 
 The exit code is 1 for an input that can't be used, 2 for a wrong option, and 3 for an output that
 can't be written. On four cores, a 2K picture takes about 0.2 s, and a 16K one about a second. Each
@@ -84,7 +86,7 @@ saved byte for byte as it would be without the option, and the listing never cha
 The wall still gives all the light that its line lists, so what's over the peak is moved:
 - **A lamp that's too bright grows.** It stays at the peak in its own direction, and the rest of its
   light fills the nearest pixels up to the peak, so a sun becomes a wider disc. Discs cross the seam
-  and the poles. Where they meet, the smaller lamp is placed first and the other flows around it.
+  and the poles. Where they meet, the smaller is placed first and the other flows around it.
 - **Each color grows by itself.** A warm sun far over the peak has a white middle, and a yellow and
   red rim. Together they have the sun's color.
 - **A glow that's too bright grows too.** It's flattened at the peak, and the light from each part
@@ -95,8 +97,8 @@ With every pixel at the peak, a wall gives 4π (about 12.57) times the peak in e
 more, `recall` refuses with 1. So the least peak is the largest number on the `wall` line, times the
 unit, over 4π. Stronger fixtures bring that down.
 
-Each lamp that's over the peak adds up to about 0.15 s at a width of 4096, and 0.01 s at the default.
-The slowest preset above takes about four minutes with a peak that it only just fits.
+A peak usually adds about 0.2 s and 300 MB at a width of 4096, and 0.01 s at the default. If much of
+the wall is over it, that can be about 2 s and 0.1 s, however many lamps there are.
 
 ## What's proved
 These rules are proved of the code that computes. It's only tested that the command reads the right
@@ -117,8 +119,9 @@ picture is first turned into a grid of cells, and that too is only tested.
 - **The budget.** A preset, with its checksum, is never larger than its budget, and reads back as the
   same preset.
 - **The number of lamps.** Of the lamps that are found, every number that fits is tried, up to 255,
-  and the preset that misplaces the least light is chosen. That the strongest lamps are the ones
-  kept, the number and fit of the lobes, and measuring the misplaced light are only tested.
+  and of the presets that are tried, the one that misplaces the least light is chosen. Which lamps
+  are tried for each number, the number and fit of the lobes, and measuring the misplaced light are
+  only tested.
 - **Damaged presets.** A preset that `reduce` writes is refused if any one of its bytes is changed,
   including the version, or if it's cut short or lengthened. Which reason is given is only tested.
 - **Fixtures and the wall.** No fixture is asked for more than its maximum, which is rounded down to
@@ -155,7 +158,8 @@ These are facts about floats that aren't proved. If one were false, the command 
 - A lamp is drawn on the grid (`floor`).
 - A lamp is at most 180 degrees from a fixture (`distance`).
 - A peak's nearest float can be counted in billionths (`Peak.limit`).
-- A pixel is at most half a turn from a lamp (`rings_around`).
+- Each piece of the light that's over the peak has a middle (`Plane.pour`), and a pixel is at most
+  half a turn from it (`ring_of`).
 - Once the light that's over the peak has been moved, no stored value is over it (`wall.picture`).
 
 ## What's only tested
@@ -171,9 +175,15 @@ These are facts about floats that aren't proved. If one were false, the command 
   The turns are multiples of 11.25 degrees, which is the grid that the background is estimated on.
 - That a wide, even source is one whole lamp or none, that lamps with a dim gap are each found, and
   that a hot pixel doesn't cut a lamp short.
+- That an even disc within the limit above is found, with other discs, a bright wall or a lamp with a
+  hot spot beyond its gap, and that seven softboxes and 99 bulbs are all kept. That walls and skies
+  of checkers, bricks, tiles or waves have no lamps.
+- That a source that's better as lobes doesn't cost a weaker lamp. In generated rooms of four sources,
+  no other choice of lamps misplaces over 2% less of the light.
 - That 320 separate lamps are all found, and that 48 lamps in the dark are all kept. A preset with
   all 255 is in slow/large_budgets.py.
-- The fit of the lobes, the division of the budget, the listing and the test ball.
+- The fit of the lobes, the division of the budget, the listing and the test ball, including that a
+  sun in any direction shows in both mirrors.
 - That a header with CR LF line ends gives the same preset as with LF.
 - That damaged pictures are refused with a reason, and that version 1 presets open.
 - Which rigs are accepted, and the line that's blamed for a bad one.
@@ -181,6 +191,8 @@ These are facts about floats that aren't proved. If one were false, the command 
   a wall is only refused when rounding its pixels to 32 bits loses light.
 - That `recall`'s listing and the saved wall agree with a separate program's model, on 150 random
   stages and on the widest wall. The slowest preset is in slow/largest_wall.py, which is run by hand.
+- That light over the peak goes to the nearest pixels with room, that separate areas each keep their
+  own, and that a lamp with no light on the wall changes none of its bytes.
 - That a lamp over the peak shows at the peak in its own direction, and the look that's described
   above. That a wall is only refused for its peak when it can't give its light, and that the listing
   is the same. A separate program compares the stored values with the peak exactly, on 150 random
