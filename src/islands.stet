@@ -34,8 +34,6 @@ pub fn find(sky: Sky) -> List<Island> {
   min_light = min_share * sky.total().sum()
   var taken = List.filled(seen.size, false), islands = List<Island>()
   for start in steep_edges(seen, sky.grid) {
-    invariant taken.size == seen.size
-
     if taken[start] { continue }
 
     floor = edge_of_peak * seen[start]

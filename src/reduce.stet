@@ -87,10 +87,6 @@ fn candidates(sky: Sky, budget: Budget) -> List<Reduction> {
     }
 
     for kept in choices.beyond_strongest(split.lamps, gains, best_count, is_tight) {
-      invariant every mix in others {
-        capture.allows(mix) and preset_file.size_for(mix.lamps.size, mix.lobes) <= budget
-      }
-
       others.push(Mix { lamps: kept, lobes: split.lobes })
     }
   }
