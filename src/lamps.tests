@@ -288,8 +288,11 @@ test "an even disc with a dim gap around it is found, whatever is beyond the gap
       and lamp.disc.radius.to_degrees().is_near(F64(group.radius), 0.7)
   }) else panic("expected one lamp in the disc's place")
 
-  // Its light is the disc's, less what's behind it.
-  expect is_close(lamp.light, gray(lamp.disc.area()), 0.15)
+  // It takes the disc's light, less what's behind it. Its fringe may have some of the gap's too.
+  inside = Set.of(sky.grid.cells_within(wanted.axis, wanted.radius))
+  var seen = Rgb {}
+  for cell in inside { seen += sky.light[cell] }
+  expect is_close(light_in(lamp.parts.filter(part => inside.has(part.cell))), seen, 0.1)
 }
 
 type Pattern = checkers | bricks | tiles | waves
