@@ -144,10 +144,19 @@ fn expect_same_lamps_when_turned(sky: Sky, turn: Turn) {
       degrees_between(other.disc.axis, axis) < 1e-6 and is_as_large(other, lamp)
     }) else panic("expected one lamp of the same place and size")
 
-    // Either of two identical lamps may get the fringe that lies between them.
-    has_twin = here.count(other => is_as_large(other, lamp)) > 1
+    // Either of two lamps that tie may get the fringe that lies between them.
+    own = core_light(lamp, sky.grid)
+    has_twin = here.count(
+      other => is_as_large(other, lamp) or core_light(other, sky.grid).is_near(own, 1e-9 * own)
+    ) > 1
     expect is_close(moved.light, lamp.light, if has_twin { 0.1 } else { 1e-9 })
   }
+}
+
+// Returns a lamp's light without its fringe, which is under a tenth as bright as its peak.
+fn core_light(lamp: Found, grid: Grid) -> F64 {
+  peak = lamp.parts[0].light.sum() / grid.area(lamp.parts[0].cell)
+  light_in(lamp.parts.filter(part => part.light.sum() >= 0.1 * peak * grid.area(part.cell))).sum()
 }
 
 fn is_as_large(a: Found, b: Found) -> Bool { a.disc.radius.is_near(b.disc.radius, 1e-9) }
@@ -155,6 +164,11 @@ fn is_as_large(a: Found, b: Found) -> Bool { a.disc.radius.is_near(b.disc.radius
 test "any scene has the same lamps, wherever the seam is" (scene: Scene, turn: Turn) {
   set_time_limit(120s)
   expect_same_lamps_when_turned(scene.sky(64), turn)
+}
+
+test "so has one with two panes of different shapes and the same light" {
+  window = Fixture { shape: :window, azimuth: 0, elevation: 0, radius: 6, tilt: 11, color: 2 }
+  expect_same_lamps_when_turned(Scene { backdrop: :even, fixtures: [window] }.sky(64), 1)
 }
 
 test "a window's panes are found alike, whichever of them the seam puts first" {
