@@ -92,6 +92,64 @@ test "reduce writes a preset with the picture's totals" with scenarios {
   })
 }
 
+test "a Radiance picture's EXPOSURE is ignored" with scenarios {
+  header = "#?RADIANCE\r\nFORMAT=32-bit_rle_rgbe\r\nEXPOSURE=4\r\n\r\n-Y 1 +X 1\r\n"
+  listed = """
+    source     azimuth elevation    radius sharpness        red      green       blue
+    lobe 1      180.00     -0.35         -      0.00  235619449  157079633   78539816
+    total                                             235619449  157079633   78539816
+    One unit is 1e-8 of a pixel value times a steradian.
+    The preset takes 31 of 256 bytes, and misplaces 0.0% of the light.
+
+    """
+
+  with_tool(() => {
+    write_file("in", concat([header, [96, 64, 32, 127]]))
+    expect run_command("reduce in --preset set --ball ball") == CommandResult { stdout: listed }
+  })
+}
+
+test "a lamp on the seam of a dark picture is one lamp, and needs no lobe" with scenarios {
+  var picture = concat(["Pf\n64 32\n1.0\n"])
+  for row in 0..32 {
+    for column in 0..64 {
+      is_lit = (row is 15 | 16) and (column is 0 | 63)
+      picture.put_be32(F32(if is_lit { 200.188232421875 } else { 0.0 }).bits())
+    }
+  }
+
+  listed = """
+    source     azimuth elevation    radius sharpness        red      green       blue
+    lamp 1        0.00      0.00      5.63         -  770549350  770549350  770549350
+    total                                             770549350  770549350  770549350
+    One unit is 1e-8 of a pixel value times a steradian.
+    The preset takes 34 of 43 bytes, and misplaces 0.0% of the light.
+
+    """
+
+  with_tool(() => {
+    write_file("in", picture)
+    expect run_command("reduce in --preset set --ball ball --budget 43")
+      == CommandResult { stdout: listed }
+  })
+}
+
+test "a black picture's preset has no sources" with scenarios {
+  listed = """
+    source     azimuth elevation    radius sharpness        red      green       blue
+    total                                                     0          0          0
+    One unit is 1e0 of a pixel value times a steradian.
+    The preset takes 22 of 256 bytes, and misplaces 0.0% of the light.
+
+    """
+
+  with_tool(() => {
+    write_file("in", concat(["Pf\n2 1\n-1.0\n", List.filled(8, u8(0))]))
+    expect run_command("reduce in --preset set --ball ball") == CommandResult { stdout: listed }
+    expect read_file_bytes("set")?.size == 22
+  })
+}
+
 test "show refuses a preset from reduce if a bit of its lobe's direction flips" with scenarios {
   with_tool(() => {
     write_file("in", even_picture)
@@ -172,6 +230,7 @@ test "the picture is never overwritten" with scenarios {
     expect run_command("reduce in --preset set --ball ./in")
       == CommandResult { exit_code: 2, stderr: "setlight: --ball would overwrite the picture\n" }
     expect read_file_bytes("in") == even_picture
+    expect read_file_bytes("set") is none and read_file_bytes("ball") is none
   })
 }
 
@@ -359,6 +418,41 @@ fn write_peak_inputs() {
   write_file("both", "sun 45 45 5 800\n  window 135 10 10 400 \n")
   write_file("sun", "sun 315 45 5 800\n")
   write_file("indented", "sun 45 45 5 800\n  # the window\nwindow 135 10 10 400\n")
+}
+
+test "recall reads a rig's odd spacing, numbers and names" with scenarios {
+  fixtures = "\t \r\nWall\t-0  -0.000 0 5\r\nKey 45 45 0 000000700.999999999\nkey 360 90 80 100"
+  listed = """
+    fixture             red      green       blue    red %  green %   blue %  lamps
+    Wall                  0          0          0     0.00     0.00     0.00  -
+    Key                 700        556        336   100.00    79.42    48.00  1
+    key                  77         91        100    77.00    91.00   100.00  2
+    wall                359        393        396
+    total              1136       1040        832
+    One unit is 1e0 of a pixel value times a steradian.
+
+    """
+
+  with_tool(() => {
+    write_peak_inputs()
+    write_file("rig", fixtures)
+    expect run_command("recall old --wall wall --rig rig --turn -360 --width 18")
+      == CommandResult { stdout: listed }
+  })
+}
+
+test "light that's too bright for a file is refused for the peak, if there is one" with scenarios {
+  (option, reason) = each(
+    ("", "the wall's light is too bright for a PFM file"),
+    (" --peak 999999999", "the wall has more light than it can give with every pixel at the peak"),
+  )
+
+  with_tool(() => {
+    write_file("set", concat([['S', 'L', 1, 40], sunny_body[1..]]))
+    expect run_command("recall set --wall wall --width 16{option}")
+      == CommandResult { exit_code: 1, stderr: "setlight: set: {reason}\n" }
+    expect read_file_bytes("wall") is none
+  })
 }
 
 test "a peak that nothing is over changes neither the wall nor the listing" with scenarios {
