@@ -160,7 +160,7 @@ These are facts about floats that aren't proved. If one were false, the command 
 - A peak's nearest float can be counted in billionths (`Peak.limit`).
 - Each piece of the light that's over the peak has a middle (`Plane.pour`), and a pixel is at most
   half a turn from it (`ring_of`).
-- Once the light that's over the peak has been moved, no stored value is over it (`wall.picture`).
+- Once the light that's over the peak has been moved, no stored value is over it (`encode_within`).
 
 ## What's only tested
 - That those checks pass. They're tried on generated scenes, and on pictures of odd shapes whose

@@ -27,7 +27,7 @@ pub fn text(preset: Preset) -> Text {
   out + unit_line(preset.totals.exponent)
 }
 
-pub fn plan_text(plan: Plan, exponent: i8) -> Text {
+pub fn plan_text(plan: Plan) -> Text {
   var out =
     plan_line("fixture", ["red", "green", "blue"], ["red %", "green %", "blue %"]) + "  lamps\n"
   var total = plan.wall
@@ -41,7 +41,7 @@ pub fn plan_text(plan: Plan, exponent: i8) -> Text {
 
   out += plan_line("wall", numbers(plan.wall), []) + "\n"
   out += plan_line("total", numbers(total), []) + "\n"
-  out + unit_line(exponent)
+  out + unit_line(plan.preset.totals.exponent)
 }
 
 fn plan_line(name: Str, light: [Text], levels: [Text]) -> Text {

@@ -127,12 +127,12 @@ fn recall_preset(file: cli.File, options: RecallOptions) {
 
   turn = options.turn.floor_mod(360.0).to_radians()
   plan = stage.plan(preset, fixtures, turn)
-  picture = wall.picture(preset, plan, turn, options.width, options.peak) catch e {
+  picture = wall.picture(plan, options.width, options.peak) catch e {
     fail Failure.bad_input("{file.text()}: {e}")
   }
 
   save(options.wall, picture)
-  print(listing.plan_text(plan, preset.totals.exponent))
+  print(listing.plan_text(plan))
 }
 
 fn decode(file: cli.File, bytes: [u8]) -> Preset {

@@ -37,12 +37,17 @@ pub fn Setting.level(self, channel: Channel) -> Int {
   if @maximum == 0 { 0 } else { 10_000 * @light(channel) / @maximum }
 }
 
-// There's a setting for each fixture, in the rig's order.
-pub data Plan { settings: List<Setting>, wall: [Int; 3] }
+// Only `plan` can make one, so its settings and its wall are always for its own preset and turn.
+pub type Plan {
+  pub readonly preset: Preset,
+  pub readonly turn: F64,                // what's added to every azimuth, in radians
+  pub readonly settings: List<Setting>,  // one for each fixture, in the rig's order
+  pub readonly wall: [Int; 3],
+}
 
-// `turn` is added to each lamp's azimuth, in radians.
 pub fn plan(preset: Preset, fixtures: [Fixture], turn: F64) -> Plan {
   claim never panics except [distance]
+  claim result.preset == preset and identical(result.turn, turn)
   claim result.settings.size == fixtures.size
   claim every i, setting in result.settings { is_setting_for(setting, i, preset, fixtures, turn) }
 
@@ -67,7 +72,7 @@ pub fn plan(preset: Preset, fixtures: [Fixture], turn: F64) -> Plan {
     left_by(settings, 2, preset.totals.units[2]),
   ]
 
-  Plan { settings, wall }
+  Plan { preset, turn, settings, wall }
 }
 
 // Returns what the fixtures leave of one color's total.

@@ -1,7 +1,7 @@
 import math { pi }
 import ./flooding { flood }
 import ./painting { degrees_between, gray, is_close, paint, toward, turned, window }
-import ./preset { Lamp, Lobe, Tint }
+import ./preset { Lamp, Lobe, Preset, Tint }
 import ./reduce
 import ./rig
 import ./sky { Grid }
@@ -16,8 +16,7 @@ fn wall_for(
   width: Width,
   peak: Peak? = none,
 ) -> List<u8> {
-  turn = degrees.to_radians()
-  picture(preset, stage.plan(preset, rig.parse(rig_file), turn), turn, width, peak)
+  picture(stage.plan(preset, rig.parse(rig_file), degrees.to_radians()), width, peak)
 }
 
 // A lamp that's 30 degrees up, and 5.6 in radius.
