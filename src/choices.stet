@@ -1,39 +1,53 @@
-// Proposes which of the sources that were found should be lamps. The rest stay in the glow.
-//
-// A choice is a list of positions among the sources, strongest first. There are too many choices to
-// fit lobes to them all, so these functions pick the ones that are likely to be good.
+// Proposes mixes that pass over a source for a weaker one, since a strong source may be better as
+// lobes. There are too many such choices to fit lobes to them all, so these functions pick the ones
+// that are likely to be good.
 import math
+import ./budget { Budget, Mix, are_among }
 import ./lamps { Found }
+import ./preset_file { size_for }
 import ./recall
 import ./sky { Grid, Sky }
 
-// With a tight budget, every choice among this many sources is tried.
+// A budget is tight if no more lamps than `few_lamps` fit. The lobes are then so few that `gain` is
+// a poor guide, and so quick to fit that every choice among the `strongest_few` sources is tried.
+const few_lamps = 4
 const strongest_few = 6
+
+fn is_tight(budget: Budget) -> Bool { budget < size_for(few_lamps + 1, 1) }
 
 // Trading one source for another isn't worth a fit unless it promises this share of the light.
 const min_advantage = 0.001
 
-// Returns choices of `count` lamps that pass over a source for a weaker one, and may do better than
-// the strongest `best_count` did.
-pub fn beyond_strongest(
-  count: Size,
-  gains: [F64],
-  best_count: Size,
-  is_tight: Bool,
-) -> List<List<Int>> {
-  proved require count <= gains.size, best_count <= gains.size
+// Returns mixes that are worth trying in place of one that has been tried, with as many lamps and
+// lobes. `gains` has each source's `gain`, and `best` is the best mix so far.
+pub fn alternatives_to(tried: Mix, best: Mix, gains: [F64], budget: Budget) -> List<Mix> {
+  proved require tried.is_possible(gains.size), tried.fits(budget)
+  proved require best.is_possible(gains.size)
   claim never panics
-  claim every choice in result { choice.size == count and are_among(choice, gains.size) }
+  claim every mix in result { mix.is_possible(gains.size) and mix.fits(budget) }
 
-  var likely = if is_tight { every_choice(count, min(gains.size, strongest_few)) } else { [] }
-  by_gain = gains.sorted_indexes((a, b) => a > b)
-  most_gain = by_gain[..count].sorted()
-  to_beat = max(gains[..best_count].sum(), gains[..count].sum() + min_advantage)
-  if most_gain.sum(source => gains[source]) > to_beat { likely.push_unique(most_gain) }
+  count = tried.lamps.size
+  var likely = if is_tight(budget) {
+    every_choice(count, min(gains.size, strongest_few))
+  } else {
+    []
+  }
 
-  likely.filter(choice => choice.any(source => source >= count))
+  // A fit is slow, so the sources that gain most have two rivals to beat. They can't win unless
+  // they beat the best mix so far, and they aren't worth a fit unless they clearly beat the one
+  // that they'd replace.
+  most_gain = gains.sorted_indexes((a, b) => a > b)[..count].sorted()
+  to_beat = max(gain_of(best.lamps, gains), gain_of(tried.lamps, gains) + min_advantage)
+  if gain_of(most_gain, gains) > to_beat { likely.push_unique(most_gain) }
+
+  likely
+    .filter(lamps => lamps != tried.lamps)
+    .map(lamps => Mix { lamps, lobe_count: tried.lobe_count })
 }
 
+fn gain_of(lamps: [Int], gains: [F64]) -> F64 { lamps.sum(source => gains[source]) }
+
+// Each choice lists its sources strongest first.
 fn every_choice(count: Size, sources: Size) -> List<List<Int>> {
   proved require sources <= strongest_few
   claim never panics
@@ -42,10 +56,6 @@ fn every_choice(count: Size, sources: Size) -> List<List<Int>> {
   all = List.filled_by(sources, source => source)
   subsets = List.filled_by(1 << sources, mask => all.filter(source => ((mask >> source) & 1) == 1))
   subsets.filter(choice => choice.size == count)
-}
-
-pub spec fn are_among(choice: [Int], sources: Int) -> Bool {
-  every source in choice { 0 <= source < sources }
 }
 
 // Estimates the share of the light that's no longer misplaced if a source is a lamp. That's

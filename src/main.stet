@@ -3,13 +3,14 @@ import cli
 import io
 import system
 import ./ball
+import ./budget { Budget }
 import ./listing
 import ./peak { Peak }
 import ./pfm
 import ./preset { Preset }
 import ./preset_file
 import ./radiance
-import ./reduce { Budget }
+import ./reduce
 import ./rig
 import ./sky { Sky }
 import ./stage

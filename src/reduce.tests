@@ -1,17 +1,9 @@
 import math
+import ./budget { min_budget }
 import ./painting { degrees_between, disc, gray, haze, is_close, paint, toward, window }
+import ./preset_file { checksum_size, header_size, lamp_size, lobe_size }
 import ./scenes { Scene }
 import ./sphere { Rgb }
-
-test "the ways to spend a budget" {
-  expect splits(31, 5) == [Split { lamps: 0, lobes: 1 }]
-  expect splits(58, 5)
-    == [Split { lamps: 2, lobes: 1 }, Split { lamps: 1, lobes: 2 }, Split { lamps: 0, lobes: 4 }]
-  expect splits(57, 5)
-    == [Split { lamps: 2, lobes: 1 }, Split { lamps: 1, lobes: 2 }, Split { lamps: 0, lobes: 3 }]
-  expect splits(Int.max_value(), 500)
-    == List.filled_by(256, i => Split { lamps: 255 - i, lobes: 32 })
-}
 
 // Three glows, a strong lamp on the seam, and a second lamp of the given brightness.
 fn room(second_lamp: F64) -> Sky {
