@@ -4,25 +4,28 @@
 // The tests of shape are what keep a textured wall from breaking into lamps. They leave room for an
 // edge that's jagged or blurred by the picture's pixels.
 import math { pi }
-import vectors { vec3 }
-import ./flooding { flood }
+import ./patches { edge_of_peak, mean_direction, patch_from }
 import ./shapes { Disc }
 import ./sky { Grid, Sky }
 import ./sphere { Rgb }
 
-// README.md promises 20 times, 0.5% and 2 degrees, but blurred edges take some of each.
-const contrast = 18.0    // how many times brighter than its gap an island has to be
-const min_share = 0.004  // of all the light in the sky
+// These follow the discs that README.md promises to find, and not what may be a lamp, which is
+// more. It says 20 times, 0.5% and 2 degrees, but blurred edges take some of each.
+const contrast = 18.0           // how many times brighter than its gap an island has to be
+const min_island_share = 0.004  // of all the light in the sky
 const min_gap = 1.3 * pi / 180.0
-
-const max_radius = 20.0 * pi / 180.0
-const edge_of_peak = 0.1
+const max_island_radius = 20.0 * pi / 180.0
 
 // An island's light comes on average from this share of its peak brightness, where a soft spot's
 // comes from two thirds. It also fills this share of its disc, which a brick or a ring doesn't.
 const min_evenness = 0.8
 
 const blur = 1.5  // how many cells an edge may be out of place
+
+// How many rows away to look for an island's gap. Its edge may be blurred by `blur` cells each way,
+// so a cell that's all disc can be four rows from one that's all gap. The nearer rows are for a
+// narrow gap, which four would step over.
+const rows_to_gap = [-4, -3, -2, -1, 1, 2, 3, 4]
 
 // `cells` has the disc and the cells that touch it. `around` is the radiance of its gap.
 pub data Island { cells: List<Int>, around: Rgb }
@@ -31,15 +34,13 @@ pub fn find(sky: Sky) -> List<Island> {
   claim never panics
 
   seen = sky.brightness()
-  min_light = min_share * sky.total().sum()
+  min_light = min_island_share * sky.total().sum()
   var taken = List.filled(seen.size, false), islands = List<Island>()
   for start in steep_edges(seen, sky.grid) {
     if taken[start] { continue }
 
     floor = edge_of_peak * seen[start]
-    var cells: List<Int> = [start]
-    taken[start] = true
-    flood(edit cells, edit taken, sky.grid, (_, to) => seen[to] >= floor)
+    cells = patch_from(start, edit taken, sky.grid, cell => seen[cell] >= floor)
     if as_island(cells, seen, sky, min_light) is some(island) { islands.push(island) }
   }
 
@@ -55,7 +56,7 @@ fn steep_edges(seen: [F64], grid: Grid) -> List<Int> {
 
   var edges = List<Int>()
   for cell, brightness in seen {
-    is_steep = [-4, -3, -2, -1, 1, 2, 3, 4].any(rows => {
+    is_steep = rows_to_gap.any(rows => {
       seen.get(cell + rows * grid.columns) is some(other) and brightness > contrast * other
     })
 
@@ -98,11 +99,7 @@ fn as_even_disc(cells: [Int], seen: [F64], sky: Sky, light: F64, peak: F64) -> D
   level = math.sum_of(cells, cell => seen[cell] * sky.light[cell].sum()) / light
   if level < min_evenness * peak { return none }
 
-  var mean = vec3(0.0, 0.0, 0.0)
-  for cell in cells {
-    mean += sky.grid.center(cell) * (sky.light[cell].sum() / light)
-  }
-
+  mean = mean_direction(cells, light, sky.grid, cell => (cell, sky.light[cell].sum()))
   disc = try Disc.with_mean(mean, min_area: sky.grid.area(cells[0]))
 
   // Blur adds about a disc of one cell's radius to the area.
@@ -110,7 +107,7 @@ fn as_even_disc(cells: [Int], seen: [F64], sky: Sky, light: F64, peak: F64) -> D
   edge = (disc.radius + blur * step).cos()
   is_round = light >= min_evenness * level * (disc.area() - pi * step * step)
     and cells.all(cell => seen[cell] < peak / 2.0 or sky.grid.center(cell).dot(disc.axis) > edge)
-  if is_round and disc.radius <= max_radius + blur * step { disc } else { none }
+  if is_round and disc.radius <= max_island_radius + blur * step { disc } else { none }
 }
 
 // Returns the cells that touch a patch, some of them more than once.

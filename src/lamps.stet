@@ -4,11 +4,16 @@
 // becomes a lamp unless it's faint, is the glare around a stronger one, or is soft enough to be a
 // lobe. All the geometry is done with vectors and with neighbors that wrap, so the seam never
 // divides a patch.
+//
+// Brightness is measured against a Background, which is mostly a median over a wide area. Where
+// lamps crowd together, that median is one of them. So Background first finds the islands, which
+// are even discs with a dim gap around them (islands.stet), and puts each one's gap behind it. An
+// island then stands out, and becomes a lamp as any other patch does. The only place here that asks
+// about islands is `Field.spread_past_hot_spot`, which mustn't cross their gaps.
 import math { pi }
 import parallel
-import vectors { vec3 }
 import ./background { Background }
-import ./flooding { adds_what_it_takes, flood }
+import ./patches { adds_what_it_takes, edge_of_peak, flood, mean_direction, patch_from }
 import ./shapes { Disc, Glow }
 import ./sky { Grid, Sky }
 import ./sphere { Direction, Rgb }
@@ -17,10 +22,9 @@ import ./sphere { Direction, Rgb }
 const peak_contrast = 6.0
 const edge_contrast = 2.0
 
-const edge_of_peak = 0.1
-const min_clearance = 2.0  // how many times its floor a patch has to be, on average
-const min_share = 0.002    // of all the light in the sky
-const max_radius = pi / 4.0
+const min_clearance = 2.0     // how many times its floor a patch has to be, on average
+const min_lamp_share = 0.002  // of all the light in the sky
+const max_lamp_radius = pi / 4.0
 
 // A lamp's fringe reaches this many times its radius, plus this many cells.
 const fringe_reach = 1.5
@@ -39,7 +43,7 @@ pub fn find(sky: Sky) -> List<Found> {
   claim every cell in 0..sky.light.size { times_used(result, cell) <= 1 }
 
   background = Background.of(sky)
-  min_light = min_share * sky.total().sum()
+  min_light = min_lamp_share * sky.total().sum()
   var field = Field.of(sky, background), lamps = List<Found>()
   peaks = field.peaks(sky.grid)
 
@@ -196,21 +200,37 @@ fn Field.take_patch(edit self, peak: Int, sky: Sky, background: Background) -> L
   }
 
   floor = edge_of_peak * @contrast.excess(peak)
-  var cells: List<Int> = [peak]
-  @taken[peak] = true
-  flood(edit cells, edit @taken, sky.grid, (_, to) => @contrast.excess_in_patch(to, peak) >= floor)
+  var cells = patch_from(peak, edit @taken, sky.grid, cell => {
+    @contrast.excess_in_patch(cell, peak) >= floor
+  })
 
-  // If the patch barely clears that floor, the peak is only a hot spot, and the floor may cut
-  // through the lamp that it's in. An island's rim keeps the first floor, so that its gap holds.
+  @spread_past_hot_spot(edit cells, peak, sky.grid, background)
+  cells
+}
+
+// If a patch barely clears its floor, its peak is only a hot spot, and the floor may cut through
+// the lamp that it's in. So the patch goes on down to a lower one.
+fn Field.spread_past_hot_spot(
+  edit self,
+  edit cells: List<Int>,
+  peak: Int,
+  grid: Grid,
+  background: Background,
+) {
+  proved require @covers(grid), grid.has(peak), every cell in cells { grid.has(cell) }
+  claim @covers(grid) and every cell in cells { grid.has(cell) }
+  claim (old cells).is_prefix_of(cells)
+  claim adds_what_it_takes(old cells, old @taken, cells, @taken)
+
+  floor = edge_of_peak * @contrast.excess(peak)
   mean = math.sum_of(cells, cell => @contrast.excess_in_patch(cell, peak)) / F64(cells.size)
   if mean < min_clearance * floor {
+    // The lower floor could cross an island's gap and swallow it, so an island keeps the first.
     lower = min(edge_of_peak * mean, floor)
-    flood(edit cells, edit @taken, sky.grid, (_, to) => {
+    flood(edit cells, edit @taken, grid, (_, to) => {
       @contrast.excess_in_patch(to, peak) >= if background.is_island(to) { floor } else { lower }
     })
   }
-
-  cells
 }
 
 // Returns a lamp's cells with its soft or partly covered edge. It only goes downhill, to stay out
@@ -276,13 +296,9 @@ fn fit_disc(parts: [Part], sky: Sky) -> Disc? {
   claim never panics
 
   light = light_in(parts).sum()
-  var mean = vec3(0.0, 0.0, 0.0)
-  for part in parts {
-    mean += sky.grid.center(part.cell) * (part.light.sum() / light)
-  }
-
+  mean = mean_direction(parts, light, sky.grid, part => (part.cell, part.light.sum()))
   disc = try Disc.with_mean(mean, min_area: sky.grid.area(parts[0].cell))
-  if disc.radius > max_radius { return none }
+  if disc.radius > max_lamp_radius { return none }
 
   glow = Glow.with_mean(mean)
   (edge, disc_radiance, glow_radiance) =

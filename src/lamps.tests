@@ -1,3 +1,4 @@
+import vectors { vec3 }
 import ./painting { degrees_between, disc, gray, haze, is_close, paint, toward, turned }
 import ./scenes { Azimuth, Backdrop, Elevation, Fixture, Scene, Shape }
 

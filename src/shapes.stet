@@ -8,7 +8,12 @@ pub data Disc { axis: Direction, radius: F64 }
 // Returns the disc whose light has this mean direction, but with at least the given solid angle.
 pub fn Disc.with_mean(mean: Direction, min_area: F64) -> Disc? {
   area = max(2.0 * tau * (1.0 - mean.length()), min_area)
-  Disc { axis: try mean.normalize(), radius: (1.0 - area / tau).acos() }
+  Disc.with_area(try mean.normalize(), area)
+}
+
+// Adding up cells can round an area to just over the whole sphere's, which counts as all of it.
+pub fn Disc.with_area(axis: Direction, area: F64) -> Disc {
+  Disc { axis, radius: max(1.0 - area / tau, -1.0).acos() }
 }
 
 pub fn Disc.area(self) -> F64 { tau * (1.0 - @radius.cos()) }

@@ -4,15 +4,27 @@
 // What's over the limit is cut into pieces, and each is poured in rings around its own middle. A
 // round patch is one piece, so it grows into a wider disc. Any other has a piece for each block of
 // the grid, so that each part of it grows where it is.
-import math { pi, tau }
+import math { pi }
 import parallel
 import vectors { vec3 }
-import ./flooding { flood }
+import ./patches { patch_from }
+import ./shapes { Disc }
 import ./sky { Grid, Sky }
 import ./sphere { Direction, Rgb }
 
 // There are at most this many rows of blocks, which are then 5.6 degrees high.
 const block_rows = 32
+
+// A round patch may reach a little beyond the disc that has its area. These are tolerances, and
+// nothing exact depends on them. The first lets it be slightly oval, and the second is for an
+// outline that's made of whole cells, which matters most in a small patch.
+const max_stretch = 1.05  // times the radius
+const max_jag = 1.5       // in heights of a cell
+
+// A part of a patch that's this many times as far over the limit as its middle is a source of its
+// own, such as a sun in a window. Pouring the patch as one piece would move that light to the
+// middle.
+const hot_spot_contrast = 2.0
 
 // Leaves no cell's radiance over the limit. Light is only lost once its color is full in every
 // cell.
@@ -85,9 +97,7 @@ fn Plane.cut_pieces(edit self) -> List<Piece> {
   for start in 0..taken.size {
     if taken[start] { continue }
 
-    var cells: List<Int> = [start]
-    taken[start] = true
-    flood(edit cells, edit taken, @grid, (_, _) => true)
+    cells = patch_from(start, edit taken, @grid, _ => true)
     area = math.sum_of(cells, cell => @grid.area(cell))
     patches.push(Patch { cells, area })
   }
@@ -119,13 +129,13 @@ fn Plane.pieces_of(self, patch: Patch) -> List<Piece> {
 
 // Whether a patch is about a disc around a middle, and has no hot spot that's anywhere else.
 fn Plane.is_round(self, patch: Patch, middle: Direction) -> Bool {
-  radius = max(1.0 - patch.area / tau, -1.0).acos()
-  edge = min(1.05 * radius + 1.5 * pi / F64(@grid.rows), pi).cos()
+  radius = Disc.with_area(middle, patch.area).radius
+  edge = min(max_stretch * radius + max_jag * pi / F64(@grid.rows), pi).cos()
   if patch.cells.any(cell => @grid.center(cell).dot(middle) < edge) { return false }
 
   central =
     patch.cells.max_by(cell => @grid.center(cell).dot(middle)) else panic("a patch has cells")
-  hot = 2.0 * @excess(central) / @grid.area(central)
+  hot = hot_spot_contrast * @excess(central) / @grid.area(central)
   patch.cells.all(cell => @excess(cell) <= hot * @grid.area(cell))
 }
 

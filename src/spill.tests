@@ -1,7 +1,6 @@
 import ./painting { degrees_between, disc, gray, haze, is_close, paint, toward, window }
 import ./preset { Lamp, Lobe, Preset, Tint }
 import ./recall
-import ./shapes { Disc }
 import ./units { Totals }
 
 fn disc_at(axis: Direction, degrees: F64) -> Disc { Disc { axis, radius: degrees.to_radians() } }

@@ -1,6 +1,6 @@
 import math { pi }
-import ./flooding { flood }
 import ./painting { degrees_between, gray, is_close, paint, toward, turned, window }
+import ./patches { flood }
 import ./preset { Lamp, Lobe, Preset, Tint }
 import ./reduce
 import ./rig

@@ -1,5 +1,26 @@
-// Spreads over a sky from cell to neighboring cell, across the seam too.
+// A patch is a list of cells that touch each other. It spreads from cell to neighboring cell,
+// across the seam too. Lamps, islands and the light over a wall's peak are all found this way.
+import vectors { vec3 }
 import ./sky { Grid }
+import ./sphere { Direction }
+
+// A source's patch ends where it falls to this share of its peak's brightness.
+pub const edge_of_peak = 0.1
+
+// Takes a free cell, which comes first, and every free one that belongs and is connected to it.
+pub inline fn patch_from(
+  start: Int,
+  edit taken: [Bool],
+  grid: Grid,
+  belongs: pure fn(Int) -> Bool,
+) -> List<Int> {
+  proved require taken.size == grid.rows * grid.columns, grid.has(start), not taken[start]
+
+  var cells: List<Int> = [start]
+  taken[start] = true
+  flood(edit cells, edit taken, grid, (_, to) => belongs(to))
+  cells
+}
 
 // Takes every free cell that can be reached from the listed ones, and adds it to them.
 pub inline fn flood(
@@ -64,4 +85,21 @@ pub spec fn adds_what_it_takes(had: [Int], was_taken: [Bool], cells: [Int], take
       and cells.count_of(cell)
         == had.count_of(cell) + if taken[cell] and not was_taken[cell] { 1 } else { 0 }
   }
+}
+
+// Returns the mean direction of a patch's light, which comes to `total`. The wider the patch, the
+// shorter that is.
+pub inline fn mean_direction<T>(
+  patch: [T],
+  total: F64,
+  grid: Grid,
+  cell_and_light: pure fn(T) -> (Int, F64),
+) -> Direction {
+  var mean = vec3(0.0, 0.0, 0.0)
+  for item in patch {
+    (cell, light) = cell_and_light(item)
+    mean += grid.center(cell) * (light / total)
+  }
+
+  mean
 }
