@@ -6,9 +6,9 @@ import math { pi, tau }
 import parallel
 import vectors { Vec3, vec3 }
 import ./background { Background }
+import ./drawing
 import ./png { Pixel }
 import ./preset { Preset }
-import ./recall
 import ./resample { is_usual_height }
 import ./sky { Grid, Sky, depth_at }
 import ./sphere { Direction, Rgb }
@@ -32,18 +32,18 @@ const sun_contrast = 100.0
 // Returns a PNG with the photograph's balls on the left, and the preset's on the right.
 pub fn comparison(photographed: Sky, preset: Preset) -> List<u8> {
   proved require is_usual_height(photographed.grid.rows)
-  claim never panics except [recall.floor]
+  claim never panics except [drawing.floor]
 
   png.encode(comparison_pixels(photographed, preset), 2 * tile_size)
 }
 
 fn comparison_pixels(photographed: Sky, preset: Preset) -> List<Pixel> {
   proved require is_usual_height(photographed.grid.rows)
-  claim never panics except [recall.floor]
+  claim never panics except [drawing.floor]
   claim result.size == 4 * tile_size * tile_size
 
   rows = min(photographed.grid.rows, mirror_rows)
-  (before, after) = (photographed.coarsened(rows), recall.draw(preset, rows))
+  (before, after) = (photographed.coarsened(rows), drawing.draw(preset, rows))
   tiles = [matte(before), matte(after), mirror(before), mirror(after)]
   lay_out(tiles, exposure_for(before, tiles[0]))
 }

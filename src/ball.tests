@@ -91,7 +91,7 @@ test "a sun in any direction is a bright spot, where the mirror reflects it" (
     180.0 + F64(azimuth) + F64(tenths.0 % 10) / 10.0,
     F64(elevation) + F64(tenths.1 % 10) / 10.0,
   )
-  tile = mirror(recall.draw(sunny_preset(axis), mirror_rows))
+  tile = mirror(drawing.draw(sunny_preset(axis), mirror_rows))
   normal = (axis + vec3(0.0, 0.0, 1.0)).normalize() else vec3(1.0, 0.0, 0.0)
 
   // A cell's center can be a degree from the sun, and the mirror stretches that toward its rim.
@@ -119,7 +119,7 @@ test "a sun in any direction is whiter than the sky in both mirrors" (
 ) {
   set_time_limit(120s)
   preset = sunny_preset(toward(180.0 + F64(azimuth), F64(elevation)))
-  pixels = comparison_pixels(recall.draw(preset, mirror_rows), preset)
+  pixels = comparison_pixels(drawing.draw(preset, mirror_rows), preset)
   for left in [0, tile_size] {
     mirrored = List.filled_by(tile_size * tile_size, i => {
       pixels[(tile_size + i / tile_size) * 2 * tile_size + left + i % tile_size][0]

@@ -3,9 +3,9 @@
 // that are likely to be good.
 import math
 import ./budget { Budget, Mix, are_among }
+import ./drawing
 import ./lamps { Found }
 import ./preset_file { size_for }
-import ./recall
 import ./sky { Grid, Sky }
 
 // A budget is tight if no more lamps than `few_lamps` fit. The lobes are then so few that `gain` is
@@ -64,7 +64,7 @@ fn every_choice(count: Size, sources: Size) -> List<List<Int>> {
 pub fn gain(source: Found, fine: Grid, coarse: Sky, drawn: Sky) -> F64 {
   proved require drawn.grid.rows == coarse.grid.rows
   proved require every part in source.parts { fine.has(part.cell) }
-  claim never panics except [recall.floor]
+  claim never panics except [drawing.floor]
 
   var own = List.filled(coarse.light.size, 0.0)
   for part in source.parts {
@@ -79,7 +79,7 @@ pub fn gain(source: Found, fine: Grid, coarse: Sky, drawn: Sky) -> F64 {
     }
   }
 
-  footprint = recall.disc_footprint(source.disc, coarse.grid)
+  footprint = drawing.disc_footprint(source.disc, coarse.grid)
   radiance = source.light.sum() / math.sum_of(footprint, ((_, area)) => area)
   for (cell, area) in footprint { own[cell] -= radiance * area }
   missed_by_disc = math.sum_of(own, left => max(left, 0.0))

@@ -1,6 +1,6 @@
 import vectors { vec3 }
 import ./painting { degrees_between, disc, gray, haze, is_close, paint, toward, turned }
-import ./scenes { Azimuth, Backdrop, Elevation, Fixture, Scene, Shape }
+import ./scenes { Azimuth, Backdrop, Elevation, SceneLamp, Scene, Shape }
 
 const orange = Rgb { red: 900.0, green: 500.0, blue: 100.0 }
 
@@ -42,18 +42,18 @@ test "a lamp across the seam is the same lamp as one in the middle" (
 }
 
 fn in_front_of(backdrop: Backdrop, sources: Sky) -> Sky {
-  var sky = Scene { backdrop, fixtures: [] }.sky(sources.grid.rows)
+  var sky = Scene { backdrop, lamps: [] }.sky(sources.grid.rows)
   for cell, light in sources.light { sky.light[cell] += light }
   sky
 }
 
-// The fixture is painted finely and then averaged, as a camera would. Near a pole the cells are
+// The lamp is painted finely and then averaged, as a camera would. Near a pole the cells are
 // slivers, and painting only their centers would leave dark gaps in a slanted tube.
-fn expect_one_whole_lamp(fixture: Fixture, backdrop: Backdrop) {
-  alone = Scene { backdrop: :black, fixtures: [fixture] }.sky(256).coarsened(64)
+fn expect_one_whole_lamp(painted: SceneLamp, backdrop: Backdrop) {
+  alone = Scene { backdrop: :black, lamps: [painted] }.sky(256).coarsened(64)
   [lamp] = find(in_front_of(backdrop, alone)) else panic("expected one lamp")
   expect is_close(lamp.light, alone.total(), 0.01)
-  expect degrees_between(lamp.disc.axis, toward(F64(fixture.azimuth), F64(fixture.elevation))) < 3.0
+  expect degrees_between(lamp.disc.axis, toward(F64(painted.azimuth), F64(painted.elevation))) < 3.0
 }
 
 test "a tube or an uneven lamp across the seam is one lamp, with all of its light" (
@@ -65,13 +65,13 @@ test "a tube or an uneven lamp across the seam is one lamp, with all of its ligh
   set_time_limit(120s)
   shape = each(Shape.tube, :uneven)
   expect_one_whole_lamp(
-    Fixture { shape, azimuth: offset / 10, elevation, radius: 10, tilt },
+    SceneLamp { shape, azimuth: offset / 10, elevation, radius: 10, tilt },
     backdrop,
   )
 }
 
 test "so is a tube that ends beside a pole" {
-  tube = Fixture { shape: :tube, azimuth: 0, elevation: -81, radius: 10, tilt: 143 }
+  tube = SceneLamp { shape: :tube, azimuth: 0, elevation: -81, radius: 10, tilt: 143 }
   expect_one_whole_lamp(tube, :textured)
 }
 
@@ -168,13 +168,13 @@ test "any scene has the same lamps, wherever the seam is" (scene: Scene, turn: T
 }
 
 test "so has one with two panes of different shapes and the same light" {
-  window = Fixture { shape: :window, azimuth: 0, elevation: 0, radius: 6, tilt: 11, color: 2 }
-  expect_same_lamps_when_turned(Scene { backdrop: :even, fixtures: [window] }.sky(64), 1)
+  window = SceneLamp { shape: :window, azimuth: 0, elevation: 0, radius: 6, tilt: 11, color: 2 }
+  expect_same_lamps_when_turned(Scene { backdrop: :even, lamps: [window] }.sky(64), 1)
 }
 
 test "a window's panes are found alike, whichever of them the seam puts first" {
-  window = Fixture { shape: :window, azimuth: each(-8, 0, 3, 8), elevation: 0, radius: 14 }
-  sky = Scene { backdrop: :even, fixtures: [window] }.sky(128)
+  window = SceneLamp { shape: :window, azimuth: each(-8, 0, 3, 8), elevation: 0, radius: 14 }
+  sky = Scene { backdrop: :even, lamps: [window] }.sky(128)
   expect_same_lamps_when_turned(sky, 16)
   expect find(sky).size == 4
 }

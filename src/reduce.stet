@@ -5,11 +5,11 @@
 import parallel
 import ./budget { Budget, Mix, strongest_mixes }
 import ./choices
+import ./drawing
 import ./lamps { Found, lie_on }
 import ./lobes
 import ./preset { Preset }
 import ./preset_file
-import ./recall
 import ./shapes { Glow }
 import ./sky { Grid, Sky }
 import ./sphere { Channel, Rgb }
@@ -30,7 +30,7 @@ pub fn reduce(sky: Sky, budget: Budget) -> Reduction {
     units.rounded,
     preset.nearest,
     preset.light_is_unbalanced,
-    recall.floor,
+    drawing.floor,
   ]
   claim result.preset.totals == Totals.of(sky.total())
   claim result.preset.totals.measures(sky.total())
@@ -85,7 +85,7 @@ fn Capture.alternatives_to(self, tried: [Reduction], budget: Budget) -> List<Mix
     other.mix.is_possible(@found.size) and other.mix.fits(budget)
   }
 
-  claim never panics except [recall.floor]
+  claim never panics except [drawing.floor]
   claim every mix in result { mix.is_possible(@found.size) and mix.fits(budget) }
 
   (best, gains) = (best_of(tried).mix, @gains(tried))
@@ -94,7 +94,7 @@ fn Capture.alternatives_to(self, tried: [Reduction], budget: Budget) -> List<Mix
 
 fn Capture.reductions(self, mixes: [Mix]) -> List<Reduction> {
   proved require every mix in mixes { mix.is_possible(@found.size) }
-  claim never panics except [preset.nearest, preset.light_is_unbalanced, recall.floor]
+  claim never panics except [preset.nearest, preset.light_is_unbalanced, drawing.floor]
   claim result.size == mixes.size and every way, mix in mixes {
     spec made = result[way].preset
     result[way].mix == mix
@@ -107,7 +107,7 @@ fn Capture.reductions(self, mixes: [Mix]) -> List<Reduction> {
   List.filled_by(mixes.size, way => {
     discs = mixes[way].lamps.map(source => (@found[source].disc, @found[source].light))
     preset = Preset.of(@totals, discs, glows[way])
-    misplaced = @coarse.misplaced_in(recall.draw(preset, coarse_rows))
+    misplaced = @coarse.misplaced_in(drawing.draw(preset, coarse_rows))
     Reduction { mix: mixes[way], preset, misplaced }
   })
 }
@@ -126,12 +126,12 @@ fn Capture.fit_glows(self, mixes: [Mix]) -> List<List<(Glow, Rgb)>> {
 // Returns each source's gain, judged by the best preset so far that leaves it in the glow.
 fn Capture.gains(self, tried: [Reduction]) -> List<F64> {
   proved require any other in tried { other.mix.lamps.size == 0 }
-  claim never panics except [recall.floor]
+  claim never panics except [drawing.floor]
   claim result.size == @found.size
 
   List.filled_by(@found.size, source => {
     in_glow = best_of(tried.filter(other => not other.mix.lamps.has(source)))
-    choices.gain(@found[source], @fine, @coarse, recall.draw(in_glow.preset, coarse_rows))
+    choices.gain(@found[source], @fine, @coarse, drawing.draw(in_glow.preset, coarse_rows))
   })
 }
 

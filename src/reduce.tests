@@ -66,7 +66,7 @@ fn least_misplaced(sky: Sky, budget: Budget) -> F64 {
     if room_for_lobes < 1 { continue }
     glow = lobes.fit(without(kept, sky.grid, coarse), room_for_lobes)
     preset = Preset.of(Totals.of(sky.total()), kept.map(lamp => (lamp.disc, lamp.light)), glow)
-    least = min(least, coarse.misplaced_in(recall.draw(preset, coarse_rows)))
+    least = min(least, coarse.misplaced_in(drawing.draw(preset, coarse_rows)))
   }
 
   least

@@ -12,7 +12,7 @@ pub type Azimuth = Int where -180 <= it <= 180
 pub type Elevation = Int where -90 <= it <= 90
 pub type Radius = Int where 6 <= it <= 25
 
-pub data Fixture {
+pub data SceneLamp {
   shape: Shape,
   azimuth: Azimuth,
   elevation: Elevation,
@@ -21,14 +21,14 @@ pub data Fixture {
   color: u8 = 0,
 }
 
-pub type Fixtures = List<Fixture> where it.size <= 8
-pub data Scene { backdrop: Backdrop, fixtures: Fixtures }
+pub type SceneLamps = List<SceneLamp> where it.size <= 8
+pub data Scene { backdrop: Backdrop, lamps: SceneLamps }
 
 pub fn Scene.sky(self, rows: Size) -> Sky {
-  frames = @fixtures.map(fixture => fixture.frame())
+  frames = @lamps.map(lamp => lamp.frame())
   paint(rows, at => {
     var radiance = @backdrop.radiance(at)
-    for i, fixture in @fixtures { radiance += fixture.radiance(frames[i], at) }
+    for i, lamp in @lamps { radiance += lamp.radiance(frames[i], at) }
     radiance
   })
 }
@@ -45,10 +45,10 @@ fn Backdrop.radiance(self, at: Direction) -> Rgb {
   }
 }
 
-// `along` and `across` are scaled to measure a direction in radii of the fixture.
+// `along` and `across` are scaled to measure a direction in radii of the lamp.
 data Frame { axis: Direction, along: Direction, across: Direction }
 
-fn Fixture.frame(self) -> Frame {
+fn SceneLamp.frame(self) -> Frame {
   axis = toward(F64(@azimuth), F64(@elevation))
   level = toward(F64(@azimuth) + 90.0, 0.0)
   tilt = F64(@tilt) / 256.0 * pi
@@ -56,7 +56,7 @@ fn Fixture.frame(self) -> Frame {
   Frame { axis, along, across: axis.cross(along) }
 }
 
-fn Fixture.radiance(self, frame: Frame, at: Direction) -> Rgb {
+fn SceneLamp.radiance(self, frame: Frame, at: Direction) -> Rgb {
   if at.dot(frame.axis) < 0.7 { return Rgb {} }
   hue = Rgb { red: F64(1 + (@color & 3)), green: F64((@color >> 2) & 3), blue: F64(@color >> 4) }
 

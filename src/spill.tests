@@ -1,6 +1,6 @@
+import ./drawing
 import ./painting { degrees_between, disc, gray, haze, is_close, paint, toward, window }
 import ./preset { Lamp, Lobe, Preset, Tint }
-import ./recall
 import ./units { Totals }
 
 fn disc_at(axis: Direction, degrees: F64) -> Disc { Disc { axis, radius: degrees.to_radians() } }
@@ -118,7 +118,7 @@ test "any sky ends up within the limit, with all the light that fits" (
     lobes: lobes.first_items(254) + [sharp],
   }
 
-  before = recall.draw(preset, rows)
+  before = drawing.draw(preset, rows)
   limit = before.total().largest() / (4.0 * pi) * (F64(percent) + 50.0) / 100.0
   var sky = copy before
   keep_within(edit sky, limit)

@@ -1,7 +1,7 @@
 // The picture for a stage's LED wall, which has all the light that the fixtures don't give.
+import ./drawing
 import ./peak { Peak }
 import ./pfm
-import ./recall
 import ./sky { Sky }
 import ./sphere { Channel, Rgb }
 import ./spill
@@ -91,10 +91,10 @@ fn reads_back_whole(file: [u8], plan: Plan) -> Bool fails Unfit {
 }
 
 fn draw(plan: Plan, width: Width) -> Sky {
-  claim result.grid.columns == width and recall.none_negative(result.light)
+  claim result.grid.columns == width and drawing.none_negative(result.light)
 
   // Each of a fixture's lamps keeps the same share of its light, so the shortfall is in proportion.
-  var lights = recall.source_lights(plan.preset)
+  var lights = drawing.source_lights(plan.preset)
   for setting in plan.settings {
     for lamp in setting.lamps {
       light = lights[lamp]
@@ -106,7 +106,7 @@ fn draw(plan: Plan, width: Width) -> Sky {
     }
   }
 
-  recall.draw_with(plan.preset, lights, plan.turn, width / 2)
+  drawing.draw_with(plan.preset, lights, plan.turn, width / 2)
 }
 
 // Returns the share of its lamps' light that a fixture falls short by.

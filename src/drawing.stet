@@ -1,4 +1,5 @@
-// Draws a preset as a sky, in the units of the picture that it came from.
+// Draws a preset as a sky, in the units of the picture that it came from. `reduce` judges a
+// preset by its drawing, the test ball is lit by one, and the wall's picture is one.
 import math { pi, tau }
 import parallel
 import ./preset { Preset }
