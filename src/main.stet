@@ -55,6 +55,8 @@ RecallOptions is cli.Cli {
 // Each case holds the message for the user.
 type Failure = bad_input(Text) | bad_options(Text) | write_failed(Text)
 
+fn bad_file(file: cli.File, reason: Str) -> Failure { :bad_input("{file.text()}: {reason}") }
+
 const one_output = "--preset and --ball are the same file"
 
 // The only changes to files are the saves that `reduce_picture` and `recall_preset` make.
@@ -123,31 +125,29 @@ fn recall_preset(file: cli.File, options: RecallOptions) {
   preset = decode(file, preset_bytes)
   var fixtures = List<rig.Fixture>()
   if options.rig is some(rig_file) {
-    fixtures = rig.parse(rig_bytes) catch e { fail Failure.bad_input("{rig_file.text()}: {e}") }
+    fixtures = rig.parse(rig_bytes) catch e { fail bad_file(rig_file, "{e}") }
   }
 
   turn = options.turn.floor_mod(360.0).to_radians()
   plan = stage.plan(preset, fixtures, turn)
-  picture = wall.picture(plan, options.width, options.peak) catch e {
-    fail Failure.bad_input("{file.text()}: {e}")
-  }
+  picture = wall.picture(plan, options.width, options.peak) catch e { fail bad_file(file, "{e}") }
 
   save(options.wall, picture)
   print(listing.plan_text(plan))
 }
 
 fn decode(file: cli.File, bytes: [u8]) -> Preset {
-  preset_file.decode(bytes) catch e { fail Failure.bad_input("{file.text()}: {e}") }
+  preset_file.decode(bytes) catch e { fail bad_file(file, "{e}") }
 }
 
 fn read_sky(file: cli.File) -> Sky {
   bytes = read(file)
   if radiance.has_signature(bytes) {
-    radiance.read(bytes) catch e { fail Failure.bad_input("{file.text()}: {e}") }
+    radiance.read(bytes) catch e { fail bad_file(file, "{e}") }
   } else if pfm.has_signature(bytes) {
-    pfm.read(bytes) catch e { fail Failure.bad_input("{file.text()}: {e}") }
+    pfm.read(bytes) catch e { fail bad_file(file, "{e}") }
   } else {
-    fail Failure.bad_input("{file.text()}: this isn't a Radiance (.hdr) or PFM picture")
+    fail bad_file(file, "this isn't a Radiance (.hdr) or PFM picture")
   }
 }
 

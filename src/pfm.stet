@@ -3,6 +3,7 @@
 // The header is "PF" for color or "Pf" for gray, the width, the height, and a number that's
 // negative if the floats are little-endian. The rows follow as 32-bit floats, with the bottom row
 // first.
+import ./picture_size { Length, parse_length }
 import ./resample { ColumnSums }
 import ./sky { Sky }
 
@@ -57,7 +58,6 @@ pub fn is_within(file: [u8], limit: F32) -> Bool {
   }
 }
 
-type Length = Int where 1 <= it <= i32.max_value()
 type PixelSize = Int where it == 4 or it == 12
 
 data Header {
@@ -82,8 +82,8 @@ fn read_header(file: [u8]) -> Header fails Damaged {
   }
 
   has_cr_lf_lines = is_inside_cr_lf(file, at)
-  width = parse_length(next_word(file, edit at))
-  height = parse_length(next_word(file, edit at))
+  width = parse_length(next_word(file, edit at)) else fail :bad_header
+  height = parse_length(next_word(file, edit at)) else fail :bad_header
   order = next_word(file, edit at).to_float() else fail :bad_header
   if not (order < 0.0 or order > 0.0) { fail :bad_header }
 
@@ -111,11 +111,6 @@ fn next_word(file: [u8], edit at: Size) -> [u8] fails Damaged {
 
 fn is_inside_cr_lf(file: [u8], at: Size) -> Bool {
   file.get(at - 1) == '\r' and file.get(at) == '\n'
-}
-
-fn parse_length(digits: [u8]) -> Length fails Damaged {
-  number = digits.parse_digits(10) else fail :bad_header
-  Length.of(number) else fail :bad_header
 }
 
 fn add_row(header: Header, y: Int, weight: F64, edit sums: ColumnSums) fails Damaged {

@@ -4,6 +4,7 @@
 // mantissa for each color, and an exponent that they share. A row is either flat, with its pixels
 // one after another, or packed. A packed row has a four-byte marker and then a plane for each of
 // the pixel's four bytes, as a series of runs.
+import ./picture_size { Length, parse_length }
 import ./resample { ColumnSums }
 import ./sky { Sky }
 
@@ -43,7 +44,6 @@ pub fn read(file: [u8]) -> Sky fails Damaged {
   })
 }
 
-type Length = Int where 1 <= it <= i32.max_value()
 data Header { width: Length, height: Length, pixels: [u8] }
 
 fn read_header(file: [u8]) -> Header fails Damaged {
@@ -58,7 +58,12 @@ fn read_header(file: [u8]) -> Header fails Damaged {
 
   (size_line, some(pixels)) = rest.cut('\n') else fail :bad_header
   [down, height, across, width] = size_line.words().list() else fail :bad_header
-  header = Header { width: parse_length(width), height: parse_length(height), pixels }
+  header = Header {
+    width: parse_length(width) else fail :bad_header,
+    height: parse_length(height) else fail :bad_header,
+    pixels,
+  }
+
   if down != "-Y" or across != "+X" { fail :bad_orientation }
   header
 }
@@ -71,11 +76,6 @@ fn cut_at_blank_line(file: [u8]) -> ([u8], [u8]) fails Damaged {
     if line is [] | ['\r'] { return (file[..file.size - rest.size], after) }
     rest = after
   }
-}
-
-fn parse_length(digits: [u8]) -> Length fails Damaged {
-  number = digits.parse_digits(10) else fail :bad_header
-  Length.of(number) else fail :bad_header
 }
 
 // Finds each row's bytes, so that the rows can be unpacked in parallel. This also shows that the

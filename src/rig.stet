@@ -1,12 +1,8 @@
 // A stage's fixtures, read from a file with a line for each, such as `key 30 45.5 20 2.5`.
 //
 // The fields are a name, an azimuth, an elevation, a reach and a maximum.
+import ./fixed_point { billion, places }
 import ./sphere { Direction }
-
-// A rig's numbers have at most nine digits on each side of the point, so they're kept exactly, in
-// billionths.
-const places = 9
-pub const billion = 1_000_000_000
 
 const max_name_size = 12
 
@@ -75,25 +71,9 @@ fn parse_name(field: [u8]) -> Text fails Problem {
   name
 }
 
-// Returns a number in billionths.
-pub fn parse_number(field: [u8]) -> Int fails Problem {
-  (whole, fraction) = (field.strip_prefix("-") else field).cut('.')
-  var size = parse_digits(whole) * billion
-  if fraction is some(digits) {
-    size += parse_digits(digits) * Int(10).pow(places - digits.size)
-  }
+fn parse_number(field: [u8]) -> Int fails Problem { fixed_point.parse(field) else fail :bad_number }
 
-  if field.starts_with("-") { -size } else { size }
-}
-
-fn parse_digits(digits: [u8]) -> Int fails Problem {
-  claim if succeeds { 1 <= digits.size <= places and 0 <= result < billion }
-
-  if digits.size > places { fail :bad_number }
-  digits.parse_digits(10) else fail :bad_number
-}
-
-fn radians(billionths: Int) -> F64 { F64.from_decimal(billionths, -places).to_radians() }
+fn radians(billionths: Int) -> F64 { fixed_point.to_float(billionths).to_radians() }
 
 // Returns the maximum in whole units of 10 ^ exponent, rounded down. In a tiny unit that can be
 // more than an Int holds, and then it's the largest Int. A preset's light has 32 bits, so either

@@ -1,6 +1,7 @@
 // Divides a preset's light between a rig's fixtures and the wall, in whole units.
+import ./fixed_point { billion }
 import ./preset { Preset }
-import ./rig { Fixture, billion }
+import ./rig { Fixture }
 import ./sphere { Channel, Direction }
 
 // What one fixture does. `lamps` are indexes of the preset's lamps, and `wanted` is their light.
