@@ -1,8 +1,6 @@
 import ./painting { degrees_between, disc, haze, is_close, paint, toward }
-import ./preset { Lamp, Lobe, Tint }
+import ./preset { Lamp, Lobe, Tint, white }
 import ./units { Totals }
-
-const white = Tint { red: 9, green: 9, blue: 9 }
 
 fn expect_all_light_and_none_negative(preset: Preset, rows: Size) {
   sky = draw(preset, rows)
@@ -33,7 +31,7 @@ test "any preset is drawn with all of its light, and none negative" (
   expect_all_light_and_none_negative(preset, rows)
 }
 
-test "so is a preset with as many sources as it can hold, of every size" {
+test "the fullest preset, with sources of every size, is drawn with all of its light" {
   lamps = List.filled_by(255, i => {
     tint = Tint { red: u16(257 * i), green: 1, blue: u16.wrap(40_503 * i) }
     Lamp { azimuth: u16.wrap(40_503 * i), depth: u16.wrap(27_146 * i), size: u16(i * i), tint }
@@ -56,7 +54,7 @@ test "so is a preset with as many sources as it can hold, of every size" {
 type MeasuredRows = Int where 1 <= it <= 512
 
 // With no lobe to add to it, a lamp's own light shows in each cell.
-test "so is any lamp by itself, on any grid" (
+test "any lamp by itself is drawn with all of its light, on any grid" (
   azimuth: u16,
   depth: u16,
   size: u16,
@@ -68,7 +66,7 @@ test "so is any lamp by itself, on any grid" (
   expect_all_light_and_none_negative(Preset { totals, lamps: [lamp], lobes: [] }, rows)
 }
 
-test "so are the smallest and largest lamps, at the poles and the seam" {
+test "the smallest and largest lamps are drawn with all their light, at the poles and the seam" {
   lamp = Lamp {
     azimuth: each(0, 65_535),
     depth: each(0, 1, 32_768, 65_535),
@@ -80,7 +78,7 @@ test "so are the smallest and largest lamps, at the poles and the seam" {
   expect_all_light_and_none_negative(Preset { totals, lamps: [lamp], lobes: [] }, 32)
 }
 
-test "so are the smallest lamp and a large one, on the finest grid" {
+test "the smallest lamp and a large one are drawn with all their light, on the finest grid" {
   set_time_limit(120s)
   (depth, size) = each((u16(0), u16(0)), (3000, 8000))
   lamp = Lamp { azimuth: 65_535, depth, size, tint: white }

@@ -1,5 +1,5 @@
 import vectors { vec3 }
-import ./painting { degrees_between, disc, gray, haze, is_close, paint, toward, turned }
+import ./painting { degrees_between, disc, gray, haze, is_close, paint, toward, turned, window }
 import ./scenes { Azimuth, Backdrop, Elevation, SceneLamp, Scene, Shape }
 
 const orange = Rgb { red: 900.0, green: 500.0, blue: 100.0 }
@@ -70,23 +70,17 @@ test "a tube or an uneven lamp across the seam is one lamp, with all of its ligh
   )
 }
 
-test "so is a tube that ends beside a pole" {
+test "a tube that ends beside a pole is one lamp, with all of its light" {
   tube = SceneLamp { shape: :tube, azimuth: 0, elevation: -81, radius: 10, tilt: 143 }
   expect_one_whole_lamp(tube, :textured)
 }
 
-// An even window, between two meridians and two parallels.
-fn wide_window(azimuth: Int, elevation: Int, width: Int, height: Int) -> Sky {
-  paint(64, at => {
-    right = (sphere.azimuth(at).to_degrees() - F64(azimuth) + 180.0).floor_mod(360.0) - 180.0
-    up = sphere.elevation(at).to_degrees() - F64(elevation)
-    is_inside = 2.0 * right.abs() < F64(width) and 2.0 * up.abs() < F64(height)
-    if is_inside { orange * 10.0 } else { Rgb {} }
-  })
+fn window_alone(azimuth: Int, elevation: Int, width: Int, height: Int) -> Sky {
+  paint(64, at => orange * 10.0 * window(at, F64(azimuth), F64(elevation), F64(width), F64(height)))
 }
 
 test "a wide window across the seam isn't a lamp at each end" {
-  expect find(in_front_of(:even, wide_window(0, 0, 140, 50))).size <= 1
+  expect find(in_front_of(:even, window_alone(0, 0, 140, 50))).size <= 1
 }
 
 type WindowWidth = Int where 30 <= it <= 180
@@ -100,11 +94,9 @@ test "an even source of any size is one whole lamp, or stays whole in the glow" 
   height: WindowHeight,
 ) {
   set_time_limit(120s)
-  window = wide_window(azimuth, elevation, width, height)
-  lit = List
-    .filled_by(window.light.size, cell => cell)
-    .filter(cell => window.light[cell].sum() > 0.0)
-  for lamp in find(in_front_of(backdrop, window)) {
+  alone = window_alone(azimuth, elevation, width, height)
+  lit = List.filled_by(alone.light.size, cell => cell).filter(cell => alone.light[cell].sum() > 0.0)
+  for lamp in find(in_front_of(backdrop, alone)) {
     expect lamp.parts.map(part => part.cell).sorted() == lit
   }
 }
@@ -167,14 +159,14 @@ test "any scene has the same lamps, wherever the seam is" (scene: Scene, turn: T
   expect_same_lamps_when_turned(scene.sky(64), turn)
 }
 
-test "so has one with two panes of different shapes and the same light" {
-  window = SceneLamp { shape: :window, azimuth: 0, elevation: 0, radius: 6, tilt: 11, color: 2 }
-  expect_same_lamps_when_turned(Scene { backdrop: :even, lamps: [window] }.sky(64), 1)
+test "two panes of different shapes and the same light are found alike, wherever the seam is" {
+  panes = SceneLamp { shape: :window, azimuth: 0, elevation: 0, radius: 6, tilt: 11, color: 2 }
+  expect_same_lamps_when_turned(Scene { backdrop: :even, lamps: [panes] }.sky(64), 1)
 }
 
 test "a window's panes are found alike, whichever of them the seam puts first" {
-  window = SceneLamp { shape: :window, azimuth: each(-8, 0, 3, 8), elevation: 0, radius: 14 }
-  sky = Scene { backdrop: :even, lamps: [window] }.sky(128)
+  panes = SceneLamp { shape: :window, azimuth: each(-8, 0, 3, 8), elevation: 0, radius: 14 }
+  sky = Scene { backdrop: :even, lamps: [panes] }.sky(128)
   expect_same_lamps_when_turned(sky, 16)
   expect find(sky).size == 4
 }
@@ -342,7 +334,7 @@ test "a textured wall or sky has no lamps, however dark its joints" (
   expect find(sky).is_empty()
 }
 
-test "nor does one of soft spots, with only a few cells to each" {
+test "a wall of soft spots, with only a few cells to each, has no lamps" {
   period = each(15.0, 18.0)
   sky = paint(64, at => {
     (x, y) = (sphere.azimuth(at).to_degrees() / period, sphere.elevation(at).to_degrees() / period)
@@ -387,14 +379,14 @@ fn expect_lamp_around_hot_pixel(slope: Int, right: Int, tenths: Int) {
   expect is_close(lamp.light, alone.total(), 0.15)
 }
 
-test "nor does one that's just 10 times as bright as the middle of an uneven lamp" {
+test "a hot pixel that's just 10 times as bright as an uneven lamp's middle doesn't cut it short" {
   expect_lamp_around_hot_pixel(10, -4, 100)
 }
 
 type Slope = Int where 0 <= it <= 30
 type HotColumn = Int where -13 <= it <= 12
 
-test "nor does one whose tenth is anywhere in the lamp's range, or just outside it" (
+test "a hot pixel whose tenth is in or near its lamp's range doesn't cut the lamp short" (
   slope: Slope,
   right: HotColumn,
   offset: Offset,

@@ -1,4 +1,4 @@
-import ./painting { degrees_between, gray, haze, is_close, paint, toward }
+import ./painting { degrees_between, gray, haze, hue, is_close, paint, toward }
 
 test "a black sky needs no lobe, and an even one needs one" {
   expect fit(Sky.dark(16), 5).is_empty()
@@ -92,8 +92,7 @@ test "the lobes hold all the light of any sky, and none is negative" (
 ) {
   var sky = Sky.dark(8)
   for (cell, color, exponent) in spots {
-    hue = Rgb { red: F64(color & 3), green: F64((color >> 2) & 3), blue: F64(color >> 4) }
-    sky.light[cell % 128] += hue * F64(exponent).exp2()
+    sky.light[cell % 128] += hue(color) * F64(exponent).exp2()
   }
 
   var total = Rgb {}

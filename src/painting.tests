@@ -12,6 +12,11 @@ pub fn degrees_between(a: Direction, b: Direction) -> F64 {
 
 pub fn gray(value: F64) -> Rgb { Rgb { red: value, green: value, blue: value } }
 
+// Makes a color of a generated byte. Any of the three may be 0.
+pub fn hue(byte: u8) -> Rgb {
+  Rgb { red: F64(byte & 3), green: F64((byte >> 2) & 3), blue: F64(byte >> 4) }
+}
+
 pub fn paint(rows: Size, radiance: fn(Direction) -> Rgb) -> Sky {
   var sky = Sky.dark(rows)
   for cell in 0..sky.light.size {

@@ -1,3 +1,5 @@
+pub const white = Tint { red: 1, green: 1, blue: 1 }
+
 fn lamp_at(axis: Direction, radius: F64) -> Lamp {
   Preset.of(Totals.of(Rgb {}), [(Disc { axis, radius }, Rgb {})], []).lamps[0]
 }

@@ -1,6 +1,6 @@
 import math
 import ./budget { min_budget }
-import ./painting { degrees_between, disc, gray, haze, is_close, paint, toward, window }
+import ./painting { degrees_between, disc, gray, haze, hue, is_close, paint, toward, window }
 import ./preset_file { checksum_size, header_size, lamp_size, lobe_size }
 import ./scenes { Scene }
 import ./sphere { Rgb }
@@ -161,8 +161,7 @@ test "any sky keeps its totals and its budget" (
   set_time_limit(120s)
   var sky = paint(32, _ => gray(if is_lit { 1.0 } else { 0.0 }))
   for (cell, color, exponent) in spots {
-    hue = Rgb { red: F64(color & 3), green: F64((color >> 2) & 3), blue: F64(color >> 4) }
-    sky.light[cell % 2048] += hue * F64(exponent).exp2()
+    sky.light[cell % 2048] += hue(color) * F64(exponent).exp2()
   }
 
   expect_totals_and_budget_kept(sky, budget)
@@ -185,7 +184,7 @@ fn expect_totals_and_budget_kept(sky: Sky, budget: Budget) {
 type FairBudget = Int where min_budget <= it <= 154
 type Doublings = Int where 0 <= it <= 2
 
-test "so does any scene, at any exposure" (
+test "any scene keeps its totals and its budget, at any exposure" (
   scene: Scene,
   stops: i8,
   detail: Doublings,
@@ -197,7 +196,7 @@ test "so does any scene, at any exposure" (
   expect_totals_and_budget_kept(sky, budget)
 }
 
-test "so does the smallest lamp that there can be, at the ends of a picture's range" {
+test "the smallest lamp keeps its totals and its budget, at the ends of a picture's range" {
   set_time_limit(120s)
   var sky = Sky.dark(512)
   (cell, light) = each((0, 1e-72), (sky.light.size - 1, 4e39))

@@ -1,6 +1,6 @@
 // Whole locations for the generated tests: lamps of several kinds, in front of a backdrop.
 import math { pi }
-import ./painting { gray, haze, paint, toward }
+import ./painting { gray, haze, hue, paint, toward }
 import ./sky { Sky }
 import ./sphere { Direction, Rgb }
 
@@ -58,9 +58,9 @@ fn SceneLamp.frame(self) -> Frame {
 
 fn SceneLamp.radiance(self, frame: Frame, at: Direction) -> Rgb {
   if at.dot(frame.axis) < 0.7 { return Rgb {} }
-  hue = Rgb { red: F64(1 + (@color & 3)), green: F64((@color >> 2) & 3), blue: F64(@color >> 4) }
+  color = hue(@color) + Rgb { red: 1.0 }  // A lamp is never black.
 
-  hue * 3000.0 * @shape.brightness(at.dot(frame.along), at.dot(frame.across))
+  color * 3000.0 * @shape.brightness(at.dot(frame.along), at.dot(frame.across))
 }
 
 fn Shape.brightness(self, x: F64, y: F64) -> F64 {

@@ -1,6 +1,6 @@
 import ./drawing
 import ./painting { degrees_between, disc, gray, haze, is_close, paint, toward, window }
-import ./preset { Lamp, Lobe, Preset, Tint }
+import ./preset { Lamp, Lobe, Preset, white }
 import ./units { Totals }
 
 fn disc_at(axis: Direction, degrees: F64) -> Disc { Disc { axis, radius: degrees.to_radians() } }
@@ -111,7 +111,7 @@ test "any sky ends up within the limit, with all the light that fits" (
   percent: u16,
 ) {
   set_time_limit(120s)
-  sharp = Lobe { azimuth: 0, depth: 0, focus: 255, tint: Tint { red: 1, green: 1, blue: 1 } }
+  sharp = Lobe { azimuth: 0, depth: 0, focus: 255, tint: white }
   preset = Preset {
     totals: Totals { exponent: -7, units: amounts },
     lamps: copy lamps.first_items(255),

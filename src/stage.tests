@@ -1,8 +1,6 @@
 import ./painting { toward }
-import ./preset { Lamp, Lobe, Tint }
+import ./preset { Lamp, Lobe, white }
 import ./units { Totals }
-
-const white = Tint { red: 1, green: 1, blue: 1 }
 
 fn taker(file: Str, azimuth: F64, elevation: F64) -> Int? {
   nearest(rig.parse(file), toward(azimuth, elevation))

@@ -1,13 +1,11 @@
 import math { pi }
 import ./painting { degrees_between, gray, is_close, paint, toward, turned, window }
 import ./patches { flood }
-import ./preset { Lamp, Lobe, Preset, Tint }
+import ./preset { Lamp, Lobe, Preset, Tint, white }
 import ./reduce
 import ./rig
 import ./sky { Grid }
 import ./units { Totals }
-
-const white = Tint { red: 1, green: 1, blue: 1 }
 
 fn wall_for(
   preset: Preset,
@@ -107,7 +105,7 @@ test "light that 32-bit floats can't hold is refused" {
   expect wall_for(one_lamp(-44, [1_000_000_000, 1, 0]), "", 0.0, 64) fails :too_dim
 }
 
-test "light that they can just hold isn't" {
+test "light that 32-bit floats can just hold isn't refused" {
   expect wall_for(one_lamp(each(37, -39), [1, 1, 1]), "", 0.0, 16).starts_with("PF")
 }
 
