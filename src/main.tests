@@ -1,15 +1,9 @@
 // These tests run the real main on a simulated machine.
 import server/scenarios { CommandResult, read_file_bytes, run_command, write_file }
 import ./painting { disc, gray, paint, toward, window }
+import ./samples { in_unit, version_1 }
 
 fn with_tool(scene: fn()) { scenarios.run(main, autostart: false, scene) }
-
-// Totals of 1,000, 10 and 7 units, a lamp and a lobe.
-const handmade_preset: List<u8> = concat([
-  ['S', 'L', 1, 253, 232, 3, 0, 0, 10, 0, 0, 0, 7, 0, 0, 0, 1, 1],
-  [0, 0x40, 0, 0x40, 0xff, 0x0f, 3, 0, 1, 0, 0, 0],
-  [128, 170, 64, 1, 0, 1, 0, 9, 0],
-])
 
 test "show lists a version 1 preset" with scenarios {
   expected = """
@@ -22,17 +16,12 @@ test "show lists a version 1 preset" with scenarios {
     """
 
   with_tool(() => {
-    write_file("set.light", handmade_preset)
+    write_file("set.light", version_1(samples.wide_lamp))
     expect run_command("show set.light") == CommandResult { stdout: expected }
   })
 }
 
 test "show checks a version 2 preset, and lists it as it would version 1" with scenarios {
-  sources: List<u8> = concat([
-    [0, 0x10, 0x27, 0, 0, 0x28, 0x0a, 0, 0, 74, 0, 0, 0, 1, 1],
-    [0, 0x40, 0, 0x40, 0, 2, 3, 0, 1, 0, 0, 0],
-    [64, 100, 64, 1, 0, 1, 0, 9, 0],
-  ])
   listed = """
     source     azimuth elevation    radius sharpness        red      green       blue
     lamp 1       90.00     45.00      0.70         -       9000       1300          0
@@ -43,12 +32,12 @@ test "show checks a version 2 preset, and lists it as it would version 1" with s
     """
 
   with_tool(() => {
-    write_file("set", concat([['S', 'L', 1], sources]))
+    write_file("set", version_1(samples.small_lamp))
     expect run_command("show set") == CommandResult { stdout: listed }
-    var file = concat([['S', 'L', 2], sources, [0x61, 0x05, 0x46, 0x71]])
+    var file = copy samples.small_lamp_file
     write_file("set", file)
     expect run_command("show set") == CommandResult { stdout: listed }
-    file[19] = 0x60  // the lamp's azimuth
+    file[preset_file.header_size + 1] = 0x60  // the lamp's azimuth
     write_file("set", file)
     expect run_command("show set") == CommandResult {
       exit_code: 1,
@@ -61,7 +50,7 @@ test "show refuses a missing or damaged preset" with scenarios {
   with_tool(() => {
     expect run_command("show x")
       == CommandResult { exit_code: 1, stderr: "setlight: x: no such file or folder\n" }
-    write_file("x", handmade_preset[..30])
+    write_file("x", version_1(samples.wide_lamp)[..preset_file.header_size + preset_file.lamp_size])
     expect run_command("show x") == CommandResult {
       exit_code: 1,
       stderr: "setlight: x: the preset is cut short, or has more data after its end\n",
@@ -251,21 +240,6 @@ test "an output that can't be written is reported" with scenarios {
   })
 }
 
-// A header, four lamps, a lobe and a checksum.
-const stage_preset: List<u8> = concat([
-  [83, 76, 2, 0, 80, 64, 48, 32, 96, 64, 32, 28, 32, 112, 16, 24, 4, 1],
-  [0, 4, 0, 64, 0, 1, 0, 112, 0, 96, 0, 80],
-  [0, 64, 0, 112, 0, 16, 0, 48, 0, 52, 0, 56],
-  [0, 72, 0, 112, 0, 16, 0, 40, 0, 44, 0, 48],
-  [0, 120, 0, 32, 0, 4, 0, 32, 0, 16, 0, 0],
-  [64, 32, 32, 0, 64, 0, 68, 26, 72],
-  [92, 50, 73, 18],
-])
-
-fn stage_preset_version_1(exponent: i8) -> List<u8> {
-  concat([['S', 'L', 1, u8.wrap(exponent)], stage_preset[4..73], [0, 72]])
-}
-
 fn wall_starts_with(header: Str) -> Bool {
   read_file_bytes("wall") is some(file) and file.starts_with(header)
 }
@@ -280,7 +254,7 @@ test "without a rig, the wall gives everything" with scenarios {
     """
 
   with_tool(() => {
-    write_file("set", stage_preset)
+    write_file("set", samples.four_lamps_file)
     expect run_command("recall set --wall wall") == CommandResult { stdout: listed }
     expect wall_starts_with("PF\n1024 512\n-1.0\n")
   })
@@ -302,7 +276,7 @@ test "recall lists each fixture's light, levels and lamps" with scenarios {
     """
 
   with_tool(() => {
-    write_file("set", stage_preset)
+    write_file("set", samples.four_lamps_file)
     write_file("rig", fixtures)
     expect run_command("recall set --wall wall --rig rig") == CommandResult { stdout: listed }
   })
@@ -331,7 +305,7 @@ test "recall turns a version 1 preset, and holds fixtures to their maximums" wit
     """
 
   with_tool(() => {
-    write_file("set", stage_preset_version_1(0))
+    write_file("set", version_1(samples.older_four_lamps))
     write_file("rig", fixtures)
     expect run_command("recall set --wall wall --rig rig --turn -90 --width 64")
       == CommandResult { stdout: listed }
@@ -340,8 +314,8 @@ test "recall turns a version 1 preset, and holds fixtures to their maximums" wit
 }
 
 test "recall refuses an input that it can't use, and leaves the wall as it was" with scenarios {
-  var damaged = copy stage_preset
-  damaged[19] = 0x44
+  var damaged = copy samples.four_lamps_file
+  damaged[preset_file.header_size + 1] = 0x44  // the first lamp's azimuth
   (arguments, reason) = each(
     ("set --rig rig", "rig: line 3: an earlier fixture has this name"),
     ("set --rig missing", "missing: no such file or folder"),
@@ -352,10 +326,10 @@ test "recall refuses an input that it can't use, and leaves the wall as it was" 
   )
 
   with_tool(() => {
-    write_file("set", stage_preset)
+    write_file("set", samples.four_lamps_file)
     write_file("damaged", damaged)
-    write_file("bright", stage_preset_version_1(40))
-    write_file("dim", stage_preset_version_1(-60))
+    write_file("bright", version_1(in_unit(samples.older_four_lamps, 40)))
+    write_file("dim", version_1(in_unit(samples.older_four_lamps, -60)))
     write_file("rig", "# stage 4\nkey 30 45 20 2.5\nkey 60 45 20 2.5\nfill 0 91 20 1\n")
     write_file("wall", "as it was")
     expect run_command("recall {arguments} --wall wall --width 16")
@@ -366,7 +340,7 @@ test "recall refuses an input that it can't use, and leaves the wall as it was" 
 
 test "a turn and a width have to be in range" with scenarios {
   with_tool(() => {
-    write_file("set", stage_preset)
+    write_file("set", samples.four_lamps_file)
     turns = ["360.001", "-360.001", "nan", "inf", "left"].map(turn => "--turn {turn}")
     widths = ["14", "17", "4098", "-16", "16.0"].map(width => "--width {width}")
     for option in turns + widths {
@@ -384,37 +358,29 @@ test "a turn and a width have to be in range" with scenarios {
 test "the preset and the rig are never overwritten" with scenarios {
   rig_option = each("", " --rig rig")
   with_tool(() => {
-    write_file("set", stage_preset)
+    write_file("set", samples.four_lamps_file)
     write_file("rig", "key 30 45 20 2.5\n")
     expect run_command("recall set --wall ./rig --rig rig")
       == CommandResult { exit_code: 2, stderr: "setlight: --wall would overwrite the rig\n" }
     expect run_command("recall set --wall ./set{rig_option}")
       == CommandResult { exit_code: 2, stderr: "setlight: --wall would overwrite the preset\n" }
-    expect read_file_bytes("set") == stage_preset
+    expect read_file_bytes("set") == samples.four_lamps_file
     expect read_file_bytes("rig") == "key 30 45 20 2.5\n".bytes
   })
 }
 
 test "a wall that can't be written is reported, and nothing is listed" with scenarios {
   with_tool(() => {
-    write_file("set", stage_preset)
+    write_file("set", samples.four_lamps_file)
     expect run_command("recall set --wall nowhere/wall --width 16")
       == CommandResult { exit_code: 3, stderr: "setlight: nowhere/wall: no such file or folder\n" }
   })
 }
 
-// Two lamps and a lobe, with totals of 1,136, 1,040 and 832.
-const sunny_body: List<u8> = concat([
-  [0, 112, 4, 0, 0, 16, 4, 0, 0, 64, 3, 0, 0, 2, 1],
-  [0, 32, 0, 64, 0, 2, 0, 112, 0, 100, 0, 80],
-  [0, 96, 0, 112, 0, 32, 0, 48, 0, 52, 0, 56],
-  [64, 64, 32, 0, 64, 68, 68, 0, 72],
-])
-
 fn write_peak_inputs() {
-  write_file("set", concat([['S', 'L', 2], sunny_body, [5, 78, 109, 41]]))
-  write_file("old", concat([['S', 'L', 1], sunny_body]))
-  write_file("black", concat([['S', 'L', 1], List.filled(15, u8(0))]))
+  write_file("set", samples.sun_and_window_file)
+  write_file("old", version_1(samples.sun_and_window))
+  write_file("black", version_1(samples.black))
   write_file("both", "sun 45 45 5 800\n  window 135 10 10 400 \n")
   write_file("sun", "sun 315 45 5 800\n")
   write_file("indented", "sun 45 45 5 800\n  # the window\nwindow 135 10 10 400\n")
@@ -434,7 +400,7 @@ test "recall reads a rig's odd spacing, numbers and names" with scenarios {
     """
 
   with_tool(() => {
-    write_peak_inputs()
+    write_file("old", version_1(samples.sun_and_window))
     write_file("rig", fixtures)
     expect run_command("recall old --wall wall --rig rig --turn -360 --width 18")
       == CommandResult { stdout: listed }
@@ -448,7 +414,7 @@ test "light that's too bright for a file is refused for the peak, if there is on
   )
 
   with_tool(() => {
-    write_file("set", concat([['S', 'L', 1, 40], sunny_body[1..]]))
+    write_file("set", version_1(in_unit(samples.sun_and_window, 40)))
     expect run_command("recall set --wall wall --width 16{option}")
       == CommandResult { exit_code: 1, stderr: "setlight: set: {reason}\n" }
     expect read_file_bytes("wall") is none
