@@ -1,5 +1,5 @@
-// Presets for the tests of the commands, and their files. The files are written here field by
-// field, and not by `preset_file.encode`, so that they hold the commands to the format.
+// Inputs for the tests of the commands. A preset's file is written here field by field, and not by
+// `preset_file.encode`, so that it holds the commands to the format.
 import ./preset { Lamp, Lobe, Preset, Tint }
 import ./units { Totals }
 
@@ -87,3 +87,6 @@ pub const sun_and_window = Preset {
 pub const sun_and_window_file = version_2(sun_and_window, 0x296d_4e05)
 
 pub const black = Preset { totals: Totals { exponent: 0, units: [0; 3] }, lamps: [], lobes: [] }
+
+// One pixel of 1, 0.5 and 0 covers the whole sphere, so the totals are 4 pi, 2 pi and 0.
+pub const even_picture: List<u8> = concat(["#?RADIANCE\n\n-Y 1 +X 1\n", [128, 64, 0, 129]])
