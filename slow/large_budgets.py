@@ -5,7 +5,8 @@ import sys
 
 sys.dont_write_bytecode = True
 sys.path.append(os.path.join(os.path.dirname(__file__), "..", "test"))
-from captures import check_odd_picture, reduce_and_check, save_radiance
+from helpers.pictures import save_radiance
+from helpers.reduce_rules import check_odd_picture, reduce_and_check
 
 
 def check_more_lamps_than_a_preset_holds():

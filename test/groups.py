@@ -3,7 +3,9 @@
 import sys
 
 sys.dont_write_bytecode = True
-from captures import degrees_between, run, save_pfm, toward
+from helpers import tool
+from helpers.directions import degrees_between, toward
+from helpers.pictures import save_pfm
 
 
 def check_group(places, radius, budget, most_misplaced):
@@ -15,7 +17,7 @@ def check_group(places, radius, budget, most_misplaced):
     step = 360 / 512
     rows = [[pixel((x + 0.5) * step, 90 - (y + 0.5) * step) for x in range(512)] for y in range(256)]
     save_pfm("picture", rows)
-    said = run("reduce", "picture", "--preset", "preset", "--ball", "ball", "--budget", str(budget))
+    said = tool.reduce(budget)
     lamps = [list(map(float, line.split()[2:5])) for line in said.splitlines() if "lamp" in line]
     assert len(lamps) == len(places), said
     for place in places:

@@ -4,15 +4,14 @@ import math
 import os
 import random
 import struct
-import subprocess
 import sys
 from collections import Counter
 from fractions import Fraction
 from pathlib import Path
 
 sys.dont_write_bytecode = True
-from captures import PROGRAM
-from stages import has_light, random_rig, random_sources, read_wall, recall_with_rig
+from helpers import tool
+from stages import has_light, random_rig, random_sources, read_wall
 from stages import save_preset, save_rig
 
 
@@ -34,7 +33,7 @@ def brightest(rows):
 
 def check_peaks(exponent, turn, width, peaks_for):
     """Tries the saved preset and rig with some peaks, and yields what became of each wall."""
-    listing = recall_with_rig(turn, width)
+    listing = tool.recall(turn, width)
     plain_file, plain = Path("wall").read_bytes(), read_wall(width)
     light = [int(units) * 10.0**exponent for units in listing.splitlines()[-3].split()[1:]]
     least, most = max(light) / (4 * math.pi), brightest(plain)
@@ -42,8 +41,9 @@ def check_peaks(exponent, turn, width, peaks_for):
         peak = f"{min(max(value, 1e-9), 999999999):.9f}"
         limit = largest_float_within(peak)
         Path("wall").unlink(missing_ok=True)
-        options = f"--wall wall --rig rig --turn {turn} --width {width} --peak {peak}".split()
-        ran = subprocess.run([PROGRAM, "recall", "preset", *options], capture_output=True, text=True)
+        ran = tool.attempt(
+            "recall", "preset", wall="wall", rig="rig", turn=turn, width=width, peak=peak
+        )
         if limit < least * (1 - 1e-6):
             assert ran.returncode == 1 and ran.stdout == "" and "peak" in ran.stderr, ran
             assert not os.path.exists("wall")

@@ -5,12 +5,13 @@ import math
 import os
 import random
 import struct
-import subprocess
 import sys
 from fractions import Fraction
 
 sys.dont_write_bytecode = True
-from captures import PROGRAM, degrees_between, run, toward
+from helpers import tool
+from helpers.directions import degrees_between, toward
+from helpers.pictures import save_pfm
 
 
 def save_preset(exponent, totals, lamps, lobes):
@@ -23,10 +24,6 @@ def save_preset(exponent, totals, lamps, lobes):
 def save_rig(fixtures):
     with open("rig", "w") as file:
         file.writelines(" ".join(fixture) + "\n" for fixture in fixtures)
-
-
-def recall_with_rig(turn, width):
-    return run(*f"recall preset --wall wall --rig rig --turn {turn} --width {width}".split())
 
 
 def axis(source, steps, turn):
@@ -45,7 +42,7 @@ def taker(center, fixtures):
 
 def model(exponent, totals, lamps, fixtures, turn):
     """Returns the listing's lines as words, and the units that each source leaves on the wall."""
-    *shown, _, unit_line = [line.split() for line in run("show", "preset").splitlines()[1:]]
+    *shown, _, unit_line = [line.split() for line in tool.show().splitlines()[1:]]
     left = [[int(amount) for amount in line[-3:]] for line in shown]
     takers = [taker(axis(lamp, 65536, turn), fixtures) for lamp in lamps]
     lines = []
@@ -106,7 +103,7 @@ def check_places(rows, lamps, lobes, turn, lights):
 def recall_and_check(exponent, totals, lamps, lobes, fixtures, turn, width):
     save_preset(exponent, totals, lamps, lobes)
     save_rig(fixtures)
-    said = recall_with_rig(turn, width)
+    said = tool.recall(turn, width)
     expected, left = model(exponent, totals, lamps, fixtures, turn)
     assert [line.split() for line in said.splitlines()[1:]] == expected, (said, expected)
     lights = [[float(units) * 10.0**exponent for units in light] for light in left]
@@ -156,9 +153,10 @@ def check_random_stage(seed):
 
 
 def check_a_reduced_picture():
-    with open("picture", "wb") as file:
-        file.write(b"PF\n32 16\n-1.0\n" + b">" * 12 * 360 + b"DDDDCCCDBBBC" + b">" * 12 * 151)
-    assert run("reduce", "picture", "--preset", "preset", "--ball", "ball", "--budget", "43") == (
+    rows = [[3 * [0.18578431010246277]] * 32 for _ in range(16)]
+    rows[4][8] = [785.066650390625, 781.0509643554688, 194.25881958007812]
+    save_pfm("picture", rows)
+    assert tool.reduce(43) == (
         "source     azimuth elevation    radius sharpness        red      green       blue\n"
         "lamp 1       95.63     39.29      5.03         -  233534146  232339747   57744976\n"
         "lobe 1      180.00     -0.35         -      0.00   23346685   23346252   23346115\n"
@@ -167,7 +165,7 @@ def check_a_reduced_picture():
         "The preset takes 43 of 43 bytes, and misplaces 5.1% of the light.\n"
     )
     save_rig([("key", "0", "40", "10", "1.13")])
-    assert recall_with_rig(264.5, 4096) == (
+    assert tool.recall(264.5, 4096) == (
         "fixture             red      green       blue    red %  green %   blue %  lamps\n"
         "key            11300000   11242206    2794102   100.00    99.48    24.72  1\n"
         "wall          245580831  244443793   78296989\n"
@@ -181,8 +179,7 @@ def check_every_unit():
     """A wall is refused just if its pixels lose the light when they're rounded to 32-bit floats."""
     def recall(exponent):
         save_preset(exponent, [10**9, 1000, 0], [(0, 20000, 500, 9, 9, 9)], [(9, 99, 255, 1, 1, 1)])
-        arguments = [PROGRAM, "recall", "preset", "--wall", "wall", "--width", "16"]
-        return subprocess.run(arguments, capture_output=True, text=True)
+        return tool.attempt("recall", "preset", wall="wall", width=16)
 
     assert recall(0).returncode == 0
     in_units = read_wall(16)
