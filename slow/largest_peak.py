@@ -5,6 +5,6 @@ import sys
 
 sys.dont_write_bytecode = True
 sys.path.append(os.path.join(os.path.dirname(__file__), "..", "test"))
-from peaks import check_widest_wall
+from helpers.peak_rules import check_widest_wall_with_peak
 
-check_widest_wall(255, [65535], 255)
+check_widest_wall_with_peak(lamp_count=255, lamp_sizes=[65535], lobe_count=255)

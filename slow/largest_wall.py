@@ -5,6 +5,6 @@ import sys
 
 sys.dont_write_bytecode = True
 sys.path.append(os.path.join(os.path.dirname(__file__), "..", "test"))
-from stages import check_widest_wall
+from helpers.recall_model import check_widest_wall_against_model
 
-check_widest_wall([65535], 255)
+check_widest_wall_against_model(lamp_count=255, lamp_sizes=[65535], lobe_count=255)
