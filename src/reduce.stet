@@ -147,8 +147,11 @@ pub fn conserves_light(sky: Sky, budget: Budget, channel: Channel) -> Bool {
   proved require sky.grid.rows % coarse_rows == 0
   claim succeeds and result
 
-  file = preset_file.encode(reduce(sky, budget).preset)
-  amounts = preset_file.decode(file).amounts(channel)
+  reduced = reduce(sky, budget).preset
+
+  // Without this step, the proof takes a long search.
+  prove preset_file.reads_back(reduced)
+  amounts = preset_file.decode(preset_file.encode(reduced)).amounts(channel)
   amounts.sum() == Totals.of(sky.total()).units[channel] and amounts.all(amount => amount >= 0)
 }
 
