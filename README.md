@@ -131,11 +131,13 @@ The compiler proves these for every input, of the code that computes the answers
 - Every number of the lamps found that fits is tried, up to 255. Of the presets that are tried, the
   one that's measured to misplace the least light is chosen.
 - Each lamp goes to the nearest fixture that reaches it, by the distances that were measured. No
-  fixture is asked for more than its maximum, and the fixtures and the wall add up to the totals.
+  fixture is asked for more than its maximum, and one that's dimmed keeps its color, to the unit.
+  The fixtures and the wall add up to the preset's totals.
 - `reduce` checks that an output isn't the picture before it saves it, and `recall` that the wall is
   neither the preset nor the rig. Another program could still move a link after that check. When
   `recall` refuses an input or an option, it has saved nothing and listed nothing.
-- No bytes can crash the reading of a picture, a rig or a preset, unless memory runs out.
+- Unless memory runs out, no input can crash the reading of a picture, a rig or a preset, the
+  finding of lamps or the fitting of lobes.
 
 ## What's checked on every run
 
@@ -148,9 +150,10 @@ light before they're rounded. The program checks them as it runs, and would cras
 
 ## What's only tested
 
-Everything else is only tested, mostly on generated scenes and stages. That includes:
+These jobs are only tested, mostly on generated scenes and stages:
 
-- measuring a picture's light, which is compared with a separate program's on pictures of up to 16K;
+- turning a picture's pixels into light, whose totals are compared with a separate program's on
+  pictures of up to 16K;
 - which patches become lamps, including the discs that are promised above, and that a lamp across the
   seam ends up as one lamp;
 - which lamps are tried for a budget, how well the lobes fit, and measuring the misplaced light;
