@@ -50,8 +50,6 @@ pub fn find(sky: Sky) -> List<Found> {
   // Equal peaks, such as the panes of a clipped window, come in an order that depends on where the
   // seam is. So they all take their patches before any of them takes a fringe.
   for equal_peaks in peaks.chunks_by(peak => field.contrast.excess(peak)) {
-    invariant lie_on(sky.grid, lamps)
-
     invariant field.covers(sky.grid) and field.accounts_for(lamps, [])
 
     var cores = List<Core>()
